@@ -17,5 +17,50 @@ pub type Fate = stored | blocked(Reason)
 pub type Reason =
   | missing(earlier: Write?)  // A check came first, and found at most an earlier write.
   | out_of_stock(free: Size)
-  | overtaken                 // The transaction's later write to this lot was dealt with first.
-  | settled                   // The lot had heard the transaction's verdict already.
+  | overtaken  // The transaction's later write to this lot was dealt with first.
+  | settled    // The lot had heard the transaction's verdict already.
+
+// The writes that a staging record lists.
+pub type Listing { pub readonly writes: List<Write> }
+  claim every a in @writes {
+    every b in @writes { a.lot != b.lot or a == b }
+  }
+
+spec fn is_last_for_its_lot(sent: [Write], at: Int) -> Bool {
+  0 <= at < sent.size and every later in at + 1..sent.size { sent[later].lot != sent[at].lot }
+}
+
+// Lists the last write to each lot. The earlier ones were changed by it.
+pub fn Listing.of(sent: [Write]) -> Listing {
+  claim every at, write in sent {
+    if is_last_for_its_lot(sent, at) { result.writes.has(write) }
+  }
+
+  claim every write in result.writes { sent.has(write) }
+
+  var listed = List<Write>()
+  for at, write in sent {
+    if not sent[at + 1..].any(later => later.lot == write.lot) { listed.push(write) }
+  }
+
+  Listing { writes: listed }
+}
+
+pub fn Listing.write_to(self, lot: NodeId) -> Write? {
+  @writes.first_where(write => write.lot == lot)
+}
+
+// A keeper decides this once for each transaction. It's `blocked` if a check came before the
+// record.
+pub type Record = staged(Listing) | blocked
+
+test "only the last write to each lot is listed" {
+  sent = [
+    Write { lot: 7, sequence: 1, quantity: 2 },
+    Write { lot: 8, sequence: 2, quantity: 3 },
+    Write { lot: 7, sequence: 3, quantity: 5 },
+  ]
+  listing = Listing.of(sent)
+  expect listing.writes == [sent[1], sent[2]]
+  expect listing.write_to(7) == sent[2] and listing.write_to(9) is none
+}

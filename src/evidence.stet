@@ -1,0 +1,66 @@
+// The commit rule. A coordinator and a recovery both gather findings until they add up to a
+// verdict.
+import ./writes { Fate, NodeId, Record, Write }
+
+// A node's word on something that it has decided for good.
+pub type Finding = record(Record) | write(Write, Fate)
+
+pub type Outcome = committed | aborted
+
+// The findings that someone has gathered about one transaction.
+pub data Evidence { record: Record? = none, fates: Map<Write, Fate> = Map() }
+
+pub spec fn Evidence.cites(self, finding: Finding) -> Bool {
+  match finding {
+    :record(record) => @record == record
+    :write(write, fate) => @fates.get(write) == fate
+  }
+}
+
+pub fn Evidence.add(edit self, finding: Finding) {
+  match finding {
+    :record(record) => @record = record
+    :write(write, fate) => @fates[write] = fate
+  }
+}
+
+// Silence shows nothing. An abort needs something that is blocked, and so can never be stored.
+pub spec fn Evidence.shows(self, outcome: Outcome) -> Bool {
+  match @record {
+    none => false
+    some(:blocked) => outcome is :aborted
+    some(:staged(listing)) => match outcome {
+      :committed => every write in listing.writes { @fates.get(write) == :stored }
+      :aborted => any write in listing.writes { @fates.get(write) is some(:blocked(_)) }
+    }
+  }
+}
+
+// The listed writes that nothing has been heard of.
+pub fn Evidence.unanswered(self) -> List<Write> {
+  some(:staged(listing)) = @record else return []
+  listing.writes.filter(write => not @fates.has(write))
+}
+
+pub type Verdict { pub readonly outcome: Outcome, pub readonly evidence: Evidence }
+  // **Enough evidence.** There's no way to make a verdict without it.
+  claim @evidence.shows(@outcome)
+
+pub fn Verdict.of(evidence: Evidence) -> Verdict? {
+  claim (result is none) == not (evidence.shows(:committed) or evidence.shows(:aborted))
+  claim if result is some(verdict) { identical(verdict.evidence, evidence) }
+
+  :staged(listing) = try evidence.record else return Verdict { outcome: :aborted, evidence }
+  if listing.writes.any(write => evidence.fates.get(write) is some(:blocked(_))) {
+    return Verdict { outcome: :aborted, evidence }
+  }
+
+  if not listing.writes.all(write => evidence.fates.has(write)) { return none }
+  Verdict { outcome: :committed, evidence }
+}
+
+// The write whose quantity this lot has to keep reserved.
+pub fn Verdict.committed_write(self, lot: NodeId) -> Write? {
+  (:committed, some(:staged(listing))) = (@outcome, @evidence.record) else return none
+  listing.write_to(lot)
+}

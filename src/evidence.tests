@@ -1,0 +1,47 @@
+import ./writes { Listing }
+
+const earlier = Write { lot: 0, sequence: 1, quantity: 5 }
+const other = Write { lot: 1, sequence: 2, quantity: 3 }
+const changed = Write { lot: 0, sequence: 3, quantity: 5 }
+const missing = Fate.blocked(:missing(none))
+
+fn staged() -> Finding { :record(:staged(Listing.of([earlier, other, changed]))) }
+
+fn evidence_of(findings: [Finding]) -> Evidence {
+  var evidence = Evidence {}
+  for finding in findings { evidence.add(finding) }
+  evidence
+}
+
+fn outcome_of(findings: [Finding]) -> Outcome? { Verdict.of(evidence_of(findings))?.outcome }
+
+test "a commit takes the record and every listed write" {
+  expect outcome_of([staged(), :write(other, :stored), :write(changed, :stored)]) == :committed
+  expect outcome_of([:write(other, :stored), :write(changed, :stored)]) is none
+  expect outcome_of([staged(), :write(other, :stored)]) is none
+}
+
+test "one blocked write or a blocked record is enough for an abort" {
+  expect outcome_of([staged(), :write(changed, missing)]) == :aborted
+  expect outcome_of([:record(:blocked), :write(other, :stored), :write(changed, :stored)])
+    == :aborted
+}
+
+test "a write that isn't listed counts neither way" {
+  findings: List<Finding> = [
+    staged(),
+    :write(other, :stored),
+    :write(earlier, each(Fate.stored, missing)),
+  ]
+  expect outcome_of(findings) is none
+  expect evidence_of(findings).unanswered() == [changed]
+  expect outcome_of(findings + [:write(changed, :stored)]) == :committed
+}
+
+test "a lot keeps the listed write of a commit, and nothing of an abort" {
+  fate = each(Fate.stored, missing)
+  evidence = evidence_of([staged(), :write(other, fate), :write(changed, :stored)])
+  verdict = Verdict.of(evidence) else panic("every listed write has an answer")
+  expect verdict.committed_write(0) == if fate is :stored { some(changed) } else { none }
+  expect verdict.committed_write(2) is none
+}
