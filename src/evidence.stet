@@ -36,11 +36,13 @@ pub spec fn Evidence.shows(self, outcome: Outcome) -> Bool {
   }
 }
 
-// The listed writes that nothing has been heard of.
-pub fn Evidence.unanswered(self) -> List<Write> {
-  some(:staged(listing)) = @record else return []
-  listing.writes.filter(write => not @fates.has(write))
+// This is empty unless the record was found.
+pub fn Evidence.listed(self) -> List<Write> {
+  if @record is some(:staged(listing)) { listing.writes } else { [] }
 }
+
+// The listed writes that nothing has been heard of.
+pub fn Evidence.unanswered(self) -> List<Write> { @listed().filter(write => not @fates.has(write)) }
 
 pub type Verdict { pub readonly outcome: Outcome, pub readonly evidence: Evidence }
   // **Enough evidence.** There's no way to make a verdict without it.

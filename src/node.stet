@@ -1,0 +1,143 @@
+// The rules that every node follows. Any node can keep a lot, keep staging records, coordinate an
+// order and recover someone else's. It has no clock and no network: it takes one input at a time,
+// and returns what it wants done.
+import ./evidence { Evidence, Finding, Verdict }
+import ./lot { Lot }
+import ./messages { Effect, Input, Message }
+import ./writes { Listing, NodeId, Quantity, Record, Transaction, Write }
+
+// How long a node waits for a verdict before it starts a recovery. Safety doesn't depend on these.
+// They differ so that one recovery usually finishes before the next begins.
+const coordinator_patience = 100ms
+const keeper_patience = 200ms
+const lot_patience = 400ms
+const longest_retry_wait = 1m
+
+// A transaction whose verdict the node is waiting for.
+type Inquiry {
+  evidence: Evidence = Evidence {},
+  is_customer_waiting: Bool = false,
+  is_recovering: Bool = false,
+  retry_wait: Duration = 100ms,
+}
+
+pub type Node {
+  pub readonly id: NodeId,
+  pub readonly lot: Lot,
+  pub readonly records: Map<Transaction, Record> = Map(),
+  pub readonly verdicts: Map<Transaction, Verdict> = Map(),
+  inquiries: Map<Transaction, Inquiry> = Map(),  // Only this is lost in a crash.
+}
+
+pub fn Node.new(id: NodeId, stock: Quantity) -> Node { Node { id, lot: Lot.new(stock) } }
+
+pub fn Node.step(edit self, transaction: Transaction, input: Input) -> List<Effect> {
+  match input {
+    :order(sent) => @coordinate(transaction, sent)
+    :packet(from, message) => @receive(transaction, from, message)
+    :suspicion => @recover(transaction)
+    :resumption => @watch(transaction)
+  }
+}
+
+// Loses all that was only in memory.
+pub fn Node.crash(edit self) { @inquiries.clear() }
+
+// The transactions that a restarted node has to resume.
+pub fn Node.unsettled(self) -> List<Transaction> {
+  var found = Set.of(@lot.unsettled())
+  for transaction, record in @records {
+    if record is :staged(_) and not @verdicts.has(transaction) { found.add(transaction) }
+  }
+
+  found.keys()
+}
+
+// The record goes out with the writes and not after them, which is what saves a round.
+fn Node.coordinate(edit self, transaction: Transaction, sent: [Write]) -> List<Effect> {
+  if @verdicts.get(transaction) is some(verdict) { return [:tell_customer(verdict)] }
+
+  @inquiries.get_or_insert(transaction, Inquiry {}).is_customer_waiting = true
+  stage: List<Effect> = [:send(transaction.keeper, :stage(Listing.of(sent)))]
+  stage
+    + sent.map(write => Effect.send(write.lot, :write(write)))
+    + [:set_alarm(coordinator_patience)]
+}
+
+fn Node.receive(
+  edit self,
+  transaction: Transaction,
+  from: NodeId,
+  message: Message,
+) -> List<Effect> {
+  finding: Finding = match message {
+    :stage(listing) => :record(@records.get_or_insert(transaction, :staged(listing)))
+    :check_record => :record(@records.get_or_insert(transaction, :blocked))
+    :write(write) => :write(write, @lot.store(transaction, write))
+    :check_write(write) => :write(write, @lot.check(transaction, write))
+    :answer(answer) => return @learn(transaction, answer)
+    :verdict(verdict) => return @settle(transaction, verdict)
+  }
+
+  // A verdict that's known saves the sender from waiting for nodes that may be down.
+  if @verdicts.get(transaction) is some(verdict) { return [:send(from, :verdict(verdict))] }
+
+  reply: List<Effect> = [:send(from, :answer(finding))]
+  if finding is :record(:staged(_)) | :write(_, :stored) {
+    reply + @watch(transaction)
+  } else {
+    reply
+  }
+}
+
+// Makes sure that the node will notice if the transaction is abandoned.
+fn Node.watch(edit self, transaction: Transaction) -> List<Effect> {
+  if @verdicts.has(transaction) or @inquiries.has(transaction) { return [] }
+
+  @inquiries[transaction] = Inquiry {}
+  [:set_alarm(if transaction.keeper == @id { keeper_patience } else { lot_patience })]
+}
+
+// Starts a recovery, or asks again whatever hasn't been answered.
+fn Node.recover(edit self, transaction: Transaction) -> List<Effect> {
+  if @verdicts.has(transaction) { return [] }
+
+  edit inquiry = @inquiries.get_or_insert(transaction, Inquiry {})
+  wait = inquiry.retry_wait
+  inquiry.is_recovering = true
+  inquiry.retry_wait = min(wait * 2, longest_retry_wait)
+  checks(transaction, inquiry.evidence) + [:set_alarm(wait)]
+}
+
+// Only the record says which writes to check, so it comes first.
+fn checks(transaction: Transaction, evidence: Evidence) -> List<Effect> {
+  if evidence.record is none { return [:send(transaction.keeper, :check_record)] }
+  evidence.unanswered().map(write => Effect.send(write.lot, :check_write(write)))
+}
+
+fn Node.learn(edit self, transaction: Transaction, finding: Finding) -> List<Effect> {
+  edit inquiry = @inquiries.get(transaction) else return []
+  is_first_record = finding is :record(_) and inquiry.evidence.record is none
+  inquiry.evidence.add(finding)
+  if Verdict.of(inquiry.evidence) is some(verdict) { return @announce(transaction, verdict) }
+
+  if inquiry.is_recovering and is_first_record { checks(transaction, inquiry.evidence) } else { [] }
+}
+
+// Nobody waits for these messages, or repeats them. A lot that misses one recovers by itself.
+fn Node.announce(edit self, transaction: Transaction, verdict: Verdict) -> List<Effect> {
+  others = verdict.evidence.listed().filter(write => write.lot != @id)
+  decision: List<Effect> = [:decide(verdict)]
+  decision
+    + @settle(transaction, verdict)
+    + others.map(write => Effect.send(write.lot, :verdict(verdict)))
+}
+
+fn Node.settle(edit self, transaction: Transaction, verdict: Verdict) -> List<Effect> {
+  if @verdicts.has(transaction) { return [] }
+
+  @lot.settle(transaction, verdict.committed_write(@id))
+  @verdicts[transaction] = verdict
+  inquiry = @inquiries.swap_remove(transaction) else return []
+  if inquiry.is_customer_waiting { [:tell_customer(verdict)] } else { [] }
+}

@@ -1,0 +1,84 @@
+import ./writes { Fate }
+
+const order = Transaction { number: 1, keeper: 1 }
+const to_one = Write { lot: 1, sequence: 1, quantity: 2 }
+const to_two = Write { lot: 2, sequence: 2, quantity: 3 }
+
+fn listing() -> Listing { Listing.of([to_one, to_two]) }
+
+fn Node.hear(edit self, finding: Finding) -> List<Effect> {
+  @step(order, :packet(1, :answer(finding)))
+}
+
+fn commit() -> Verdict {
+  fates = Map.of_pairs([(to_one, Fate.stored), (to_two, Fate.stored)])
+  Verdict.of(Evidence { record: :staged(listing()), fates }) else panic("both writes are stored")
+}
+
+test "a coordinator sends everything at once, and reports success on the last answer" {
+  var node = Node.new(0, 0)
+  expect node.step(order, :order([to_one, to_two])) == [
+    :send(1, :stage(listing())),
+    :send(1, :write(to_one)),
+    :send(2, :write(to_two)),
+    :set_alarm(100ms),
+  ]
+
+  expect node.hear(:write(to_two, :stored)) == []
+  expect node.hear(:record(:staged(listing()))) == []
+  expect node.hear(:write(to_one, :stored)) == [
+    :decide(commit()),
+    :tell_customer(commit()),
+    :send(1, :verdict(commit())),
+    :send(2, :verdict(commit())),
+  ]
+
+  expect node.hear(:write(to_one, :stored)) == [] and node.step(order, :suspicion) == []
+}
+
+test "a coordinator that crashed has no customer to tell" {
+  var node = Node.new(0, 0)
+  _ = node.step(order, :order([to_one, to_two]))
+  node.crash()
+  expect node.unsettled() == [] and node.step(order, :packet(1, :verdict(commit()))) == []
+}
+
+test "a recovery reads the record, checks each write, and repeats only what's unanswered" {
+  var node = Node.new(3, 0)
+  expect node.step(order, :suspicion) == [:send(1, :check_record), :set_alarm(100ms)]
+  expect node.hear(:record(:staged(listing())))
+    == [:send(1, :check_write(to_one)), :send(2, :check_write(to_two))]
+  expect node.hear(:write(to_one, :stored)) == []
+  expect node.step(order, :suspicion) == [:send(2, :check_write(to_two)), :set_alarm(200ms)]
+  expect node.hear(:write(to_two, :stored)).first() == :decide(commit())
+}
+
+test "a record that was found missing can't land, even after a crash" {
+  var node = Node.new(1, 10)
+  expect node.step(order, :packet(2, :check_record)) == [:send(2, :answer(:record(:blocked)))]
+  node.crash()
+  expect node.step(order, :packet(0, :stage(listing()))) == [:send(0, :answer(:record(:blocked)))]
+}
+
+test "a node watches what it has stored until the verdict comes, across a crash" {
+  var node = Node.new(1, 10)
+  request = each(Message.stage(listing()), Message.write(to_one))
+  expect node.step(order, :packet(0, request)).last() == :set_alarm(200ms)
+  node.crash()
+  expect node.unsettled() == [order] and node.step(order, :resumption) == [:set_alarm(200ms)]
+
+  _ = node.step(order, :packet(0, :write(to_one)))
+  _ = node.step(order, :packet(0, :verdict(commit())))
+  expect node.unsettled() == [] and node.lot.reserved == 2
+}
+
+test "a node that knows the verdict passes it on" {
+  var node = Node.new(3, 0)
+  _ = node.step(order, :packet(0, :verdict(commit())))
+  expect node.step(order, :order([to_one, to_two])) == [:tell_customer(commit())]
+
+  var lot = Node.new(2, 10)
+  _ = lot.step(order, :packet(0, :write(to_two)))
+  _ = lot.step(order, :packet(0, :verdict(commit())))
+  expect lot.step(order, :packet(1, :check_write(to_two))) == [:send(1, :verdict(commit()))]
+}
