@@ -1,13 +1,47 @@
 // Several nodes, and the worst network that they could have. A packet that has been sent can be
 // delivered at any later time, any number of times, or never. Whoever drives the cluster chooses.
+import ./evidence { Finding }
 import ./messages { Effect, Input }
-import ./node { Node }
+import ./node { Node, keeps_decisions }
 import ./writes { NodeId, Quantity, Transaction, Write }
 
 // Something that a node did.
 pub data Action { node: NodeId, transaction: Transaction, effect: Effect }
 
 pub type Cluster { pub readonly nodes: List<Node>, pub readonly history: List<Action> = [] }
+  claim every id, node in @nodes { node.id == id }
+  claim every action in @history { action.effect.is_well_addressed(action.transaction) }
+
+  // **True evidence.** Every finding in a packet, a verdict or a node's memory is on the disk of
+  // the node that made it.
+  claim every action in @history {
+    every finding: Finding {
+      if action.effect.cites(finding) { is_true(@nodes, action.transaction, finding) }
+    }
+  }
+
+  claim every node in @nodes {
+    every transaction: Transaction {
+      every finding: Finding {
+        if node.cites(transaction, finding) { is_true(@nodes, transaction, finding) }
+      }
+    }
+  }
+
+  // **Blocked for good.** Nothing that's stored or blocked ever changes.
+  claim every method {
+    @nodes.size == old @nodes.size
+      and every id, node in @nodes { keeps_decisions((old @nodes)[id], node) }
+  }
+
+spec fn is_true(nodes: [Node], transaction: Transaction, finding: Finding) -> Bool {
+  source = match finding {
+    :record(_) => transaction.keeper
+    :write(write, _) => write.lot
+  }
+
+  source < nodes.size and nodes[source].has_decided(transaction, finding)
+}
 
 // Makes a node for each lot.
 pub fn Cluster.new(stocks: [Quantity]) -> Cluster {
@@ -44,6 +78,11 @@ pub fn Cluster.restart(edit self, node: NodeId) {
 }
 
 fn Cluster.step(edit self, node: NodeId, transaction: Transaction, input: Input) {
+  proved require input is not :packet(_, message) or message.is_for(transaction, node)
+  proved require every finding: Finding {
+    if input.cites(finding) { is_true(@nodes, transaction, finding) }
+  }
+
   effects = @nodes[node].step(transaction, input)
   @history.append(effects.map(effect => Action { node, transaction, effect }))
 }

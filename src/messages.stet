@@ -1,7 +1,7 @@
 // What goes into a node and what comes out of it. Each of these is about one transaction, whose
 // name travels beside it.
 import ./evidence { Finding, Verdict }
-import ./writes { Listing, NodeId, Write }
+import ./writes { Listing, NodeId, Transaction, Write }
 
 pub type Message =
   | stage(Listing)      // From the coordinator to the keeper.
@@ -22,3 +22,36 @@ pub type Effect =
   | set_alarm(Duration)  // This replaces the node's earlier alarm for the transaction.
   | decide(Verdict)      // The node's own findings added up to a verdict.
   | tell_customer(Verdict)
+
+pub spec fn Message.cites(self, finding: Finding) -> Bool {
+  match self {
+    :answer(answer) => answer == finding
+    :verdict(verdict) => verdict.evidence.cites(finding)
+    :stage(_) | :write(_) | :check_record | :check_write(_) => false
+  }
+}
+
+pub spec fn Input.cites(self, finding: Finding) -> Bool {
+  self is :packet(_, message) and message.cites(finding)
+}
+
+pub spec fn Effect.cites(self, finding: Finding) -> Bool {
+  match self {
+    :send(_, message) => message.cites(finding)
+    :decide(verdict) | :tell_customer(verdict) => verdict.evidence.cites(finding)
+    :set_alarm(_) => false
+  }
+}
+
+// Whether this is the node that the message has to go to.
+pub spec fn Message.is_for(self, transaction: Transaction, node: NodeId) -> Bool {
+  match self {
+    :stage(_) | :check_record => transaction.keeper == node
+    :write(write) | :check_write(write) => write.lot == node
+    :answer(_) | :verdict(_) => true
+  }
+}
+
+pub spec fn Effect.is_well_addressed(self, transaction: Transaction) -> Bool {
+  self is not :send(to, message) or message.is_for(transaction, to)
+}

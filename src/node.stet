@@ -29,9 +29,54 @@ pub type Node {
   inquiries: Map<Transaction, Inquiry> = Map(),  // Only this is lost in a crash.
 }
 
+// Whether the finding is this node's to make, and is on its disk.
+pub spec fn Node.has_decided(self, transaction: Transaction, finding: Finding) -> Bool {
+  match finding {
+    :record(record) => transaction.keeper == @id and @records.get(transaction) == record
+    :write(write, fate) => write.lot == @id and @lot.fate(transaction, write) == fate
+  }
+}
+
+// Whether the node holds the finding as evidence.
+pub spec fn Node.cites(self, transaction: Transaction, finding: Finding) -> Bool {
+  (@inquiries.get(transaction) is some(inquiry) and inquiry.evidence.cites(finding))
+    or (@verdicts.get(transaction) is some(verdict) and verdict.evidence.cites(finding))
+}
+
+pub spec fn keeps_decisions(before: Node, after: Node) -> Bool {
+  after.id == before.id and every transaction: Transaction {
+    every finding: Finding {
+      if before.has_decided(transaction, finding) { after.has_decided(transaction, finding) }
+    }
+  }
+}
+
 pub fn Node.new(id: NodeId, stock: Quantity) -> Node { Node { id, lot: Lot.new(stock) } }
 
 pub fn Node.step(edit self, transaction: Transaction, input: Input) -> List<Effect> {
+  proved require input is not :packet(_, message) or message.is_for(transaction, @id)
+  claim keeps_decisions(old self, self)
+  claim every effect in result { effect.is_well_addressed(transaction) }
+
+  // A node makes nothing up. What it remembers or passes on, it was told or has on its own disk.
+  claim every other: Transaction {
+    every finding: Finding {
+      if @cites(other, finding) {
+        (old self).cites(other, finding) or (other == transaction and input.cites(finding))
+      }
+    }
+  }
+
+  claim every effect in result {
+    every finding: Finding {
+      if effect.cites(finding) {
+        (old self).cites(transaction, finding)
+          or input.cites(finding)
+          or @has_decided(transaction, finding)
+      }
+    }
+  }
+
   match input {
     :order(sent) => @coordinate(transaction, sent)
     :packet(from, message) => @receive(transaction, from, message)
