@@ -1,9 +1,9 @@
 // Several nodes, and the worst network that they could have. A packet that has been sent can be
 // delivered at any later time, any number of times, or never. Whoever drives the cluster chooses.
-import ./evidence { Finding }
+import ./evidence { Finding, Verdict }
 import ./messages { Effect, Input }
 import ./node { Node, keeps_decisions }
-import ./writes { NodeId, Quantity, Transaction, Write }
+import ./writes { Listing, NodeId, Quantity, Transaction, Write }
 
 // Something that a node did.
 pub data Action { node: NodeId, transaction: Transaction, effect: Effect }
@@ -34,6 +34,28 @@ pub type Cluster { pub readonly nodes: List<Node>, pub readonly history: List<Ac
       and every id, node in @nodes { keeps_decisions((old @nodes)[id], node) }
   }
 
+spec fn Action.verdict(self) -> Verdict? {
+  match @effect {
+    :decide(verdict) | :tell_customer(verdict) | :send(_, :verdict(verdict)) => verdict
+    else => none
+  }
+}
+
+spec fn staged_listing(nodes: [Node], transaction: Transaction) -> Listing? {
+  if transaction.keeper >= nodes.size { return none }
+  if nodes[transaction.keeper].records.get(transaction) is some(:staged(listing)) {
+    listing
+  } else {
+    none
+  }
+}
+
+spec fn is_all_stored(nodes: [Node], transaction: Transaction) -> Bool {
+  staged_listing(nodes, transaction) is some(listing) and every write in listing.writes {
+    write.lot < nodes.size and nodes[write.lot].lot.fate(transaction, write) == :stored
+  }
+}
+
 spec fn is_true(nodes: [Node], transaction: Transaction, finding: Finding) -> Bool {
   source = match finding {
     :record(_) => transaction.keeper
@@ -51,6 +73,8 @@ pub fn Cluster.new(stocks: [Quantity]) -> Cluster {
 // Whether the record and all that it lists are stored. No node can see this, and none has to have
 // said it.
 pub fn Cluster.is_committed(self, transaction: Transaction) -> Bool {
+  claim result == is_all_stored(@nodes, transaction)
+
   @nodes.get(transaction.keeper)?.records.get(transaction) is some(:staged(listing))
     and listing.writes.all(write => @nodes.get(write.lot)?.lot.fate(transaction, write) == :stored)
 }
@@ -85,4 +109,61 @@ fn Cluster.step(edit self, node: NodeId, transaction: Transaction, input: Input)
 
   effects = @nodes[node].step(transaction, input)
   @history.append(effects.map(effect => Action { node, transaction, effect }))
+}
+
+// The lemmas below hold for every Cluster, and so after any delays, repeats, losses and crashes.
+
+// **The commit rule.** A verdict says "committed" just if all is stored. The verdict may be from
+// long ago, so no late packet can complete a transaction that was aborted.
+pub proof fn verdicts_are_right(cluster: Cluster, action: Action) {
+  require cluster.history.has(action)
+
+  claim if action.verdict() is some(verdict) {
+    (verdict.outcome is :committed) == is_all_stored(cluster.nodes, action.transaction)
+  }
+
+  if action.verdict() is some(verdict) and verdict.evidence.record is some(record) {
+    prove action.effect.cites(:record(record))
+    prove is_true(cluster.nodes, action.transaction, :record(record))
+    prove every write, fate in verdict.evidence.fates {
+      is_true(cluster.nodes, action.transaction, :write(write, fate))
+    } by {
+      prove action.effect.cites(:write(write, fate))
+    }
+  }
+}
+
+// **Success is final.** No two verdicts on a transaction differ, whether a recovery or the
+// coordinator reached them, or a customer was told them.
+pub proof fn verdicts_agree(cluster: Cluster, a: Action, b: Action) {
+  require cluster.history.has(a), cluster.history.has(b), a.transaction == b.transaction
+
+  claim if a.verdict() is some(first) and b.verdict() is some(second) {
+    first.outcome == second.outcome
+  }
+
+  verdicts_are_right(cluster, a)
+  verdicts_are_right(cluster, b)
+}
+
+// **A commit keeps its stock,** from the moment that its last write is stored.
+pub proof fn commits_keep_their_stock(cluster: Cluster, transaction: Transaction, write: Write) {
+  require is_all_stored(cluster.nodes, transaction)
+  require staged_listing(cluster.nodes, transaction) is some(listing) and listing.writes.has(write)
+
+  claim cluster.nodes[write.lot].lot.held(transaction) >= write.quantity
+
+  spec node = cluster.nodes[write.lot]
+  if node.verdicts.get(transaction) is some(verdict) and verdict.evidence.record is some(record) {
+    prove node.cites(transaction, :record(record))
+    prove is_true(cluster.nodes, transaction, :record(record))
+    prove every other, fate in verdict.evidence.fates {
+      is_true(cluster.nodes, transaction, :write(other, fate))
+    } by {
+      prove node.cites(transaction, :write(other, fate))
+    }
+
+    prove verdict.outcome is :committed
+    prove verdict.committed_write(write.lot) == write
+  }
 }

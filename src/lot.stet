@@ -55,6 +55,11 @@ pub fn Lot.unsettled(self) -> List<Transaction> {
 pub fn Lot.store(edit self, transaction: Transaction, write: Write) -> Fate {
   claim @fate(transaction, write) == result
 
+  // The first that a lot hears of a transaction is refused only for want of stock.
+  claim if not (old @accounts).has(transaction) {
+    (result is :stored) == (old @reserved + write.quantity <= @stock)
+  }
+
   edit account = @accounts.get_or_insert(transaction, Account {})
   if account.fates.get(write) is some(known) { return known }
 

@@ -28,6 +28,14 @@ pub type Node {
   pub readonly verdicts: Map<Transaction, Verdict> = Map(),
   inquiries: Map<Transaction, Inquiry> = Map(),  // Only this is lost in a crash.
 }
+  claim every transaction: Transaction {
+    @lot.is_settled(transaction) == @verdicts.has(transaction)
+  }
+
+  // Once a lot knows the verdict, it holds exactly the committed quantity, or nothing.
+  claim every transaction, verdict in @verdicts {
+    @lot.held(transaction) == (verdict.committed_write(@id)?.quantity else 0)
+  }
 
 // Whether the finding is this node's to make, and is on its disk.
 pub spec fn Node.has_decided(self, transaction: Transaction, finding: Finding) -> Bool {
