@@ -1,0 +1,141 @@
+// Reads a scenario from its text, which has one statement on each line. README.md lists them.
+import ./scenario { Act, Cue, Latency, Machine, Millis, Order, Scenario }
+import ./writes { NodeId, Quantity, Transaction, Write }
+
+pub data BadLine { number: Int, problem: Text }
+
+type Problem { message: Text }
+
+type Parser {
+  scenario: Scenario = Scenario {},
+  node_ids: Map<Text, NodeId> = Map(),
+  transactions: Map<Text, Transaction> = Map(),
+}
+
+table Statement | form: Str {
+  lot           | "`lot NAME STOCK`"
+  node          | "`node NAME`"
+  at            | "`at TIME order NAME via NODE LOT QUANTITY...`, `at TIME crash NODE for TIME` or `at TIME recover ORDER via NODE`"
+  latency       | "`latency TIME` or `latency TIME to TIME`"
+  seed          | "`seed NUMBER`"
+}
+
+pub fn parse(text: Str) -> Scenario {
+  var parser = Parser {}
+  for index, line in text.lines() {
+    words = line.cut('#').0.words().list()
+    parser.read(words) catch problem {
+      fail BadLine { number: index + 1, problem: problem.message }
+    }
+  }
+
+  parser.scenario
+}
+
+fn Parser.read(edit self, words: [Str]) {
+  match words {
+    [] => {}
+    ["lot", name, stock] => @add_node(name, some(number(stock, "a stock", least: 0)))
+    ["node", name] => @add_node(name, none)
+    ["at", time, ..] => {
+      cue = Cue { time: millis(time), act: @act(words[2..]) }
+      @scenario.cues.push(cue)
+    }
+    ["latency", time] => @scenario.network.latency = latency(time, time)
+    ["latency", least, "to", most] => @scenario.network.latency = latency(least, most)
+    ["seed", seed] => {
+      @scenario.network.seed = seed.to_u64() else fail Problem {
+        message: "a seed is a whole number from 0 to {u64.max_value()}, not `{seed}`",
+      }
+    }
+    [first, ..] => fail misuse(first)
+  }
+}
+
+fn misuse(keyword: Str) -> Problem {
+  if Statement.from_name(keyword) is some(statement) {
+    return Problem { message: "expected {statement.form}" }
+  }
+
+  known = Statement.all.map(statement => statement.name).join(", ")
+  Problem { message: "`{keyword}` isn't a statement, which begins with one of: {known}" }
+}
+
+fn Parser.act(edit self, words: [Str]) -> Act {
+  match words {
+    ["order", name, "via", node, _, _, ..] if words.size % 2 == 0 => {
+      :order(@add_order(name, @node(node), words[4..]))
+    }
+    ["crash", node, "for", downtime] => :crash(@node(node), millis(downtime))
+    ["recover", order, "via", node] => :recover(@node(node), @transaction(order))
+    else => fail misuse("at")
+  }
+}
+
+fn Parser.add_node(edit self, name: Str, stock: Quantity?) {
+  check_name(name)
+  if @node_ids.has(name) {
+    fail Problem { message: "there's already a node named `{name}`" }
+  }
+
+  @node_ids[name] = @scenario.nodes.size
+  @scenario.nodes.push(Machine { name, stock })
+}
+
+// Each pair is a lot and a quantity. Returns the order's position.
+fn Parser.add_order(edit self, name: Str, coordinator: NodeId, pairs: [Str]) -> Size {
+  check_name(name)
+  if @transactions.has(name) {
+    fail Problem { message: "there's already an order named `{name}`" }
+  }
+
+  var sent = List<Write>()
+  for pair in pairs.chunks(2) {
+    lot = @lot(pair[0])
+    sent.push(Write {
+      lot,
+      sequence: sent.size + 1,
+      quantity: number(pair[1], "a quantity", least: 1),
+    })
+  }
+
+  transaction = Transaction { number: @scenario.orders.size, keeper: sent[0].lot }
+  @transactions[name] = transaction
+  @scenario.orders.push(Order { name, transaction, coordinator, writes: sent })
+  transaction.number
+}
+
+fn Parser.node(self, name: Str) -> NodeId {
+  @node_ids.get(name)
+    else fail Problem { message: "no earlier line has a lot or node named `{name}`" }
+}
+
+fn Parser.lot(self, name: Str) -> NodeId {
+  id = @node(name)
+  if @scenario.nodes[id].stock is none { fail Problem { message: "`{name}` isn't a lot" } }
+  id
+}
+
+fn Parser.transaction(self, name: Str) -> Transaction {
+  @transactions.get(name)
+    else fail Problem { message: "no earlier line has an order named `{name}`" }
+}
+
+// Names are printed as they are.
+fn check_name(name: Str) {
+  if name.char_list().any(char => char.is_unsafe_to_print()) {
+    fail Problem { message: "a name can't have control characters" }
+  }
+}
+
+fn latency(least: Str, most: Str) -> Latency {
+  low = millis(least)
+  Latency { least: low, most: number(most, "the longest latency", least: low) }
+}
+
+fn millis(word: Str) -> Millis { number(word, "a time in milliseconds", least: 0) }
+
+fn number(word: Str, what: Str, least: u32, most: u32 = u32.max_value()) -> u32 {
+  if word.to_u64() is some(value) and least <= value <= most { return u32(value) }
+  fail Problem { message: "{what} is a whole number from {least} to {most}, not `{word}`" }
+}

@@ -1,0 +1,65 @@
+const shop = "lot aspirin 10\nlot insulin 0\nnode web\nat 0 order rx1 via web aspirin 1\n"
+
+test "a scenario with every statement" {
+  scenario = parse("""
+    # A comment, and then a blank line.
+
+    lot aspirin 10  # Another comment.
+    lot paracétamol 4294967295
+    node web
+    latency 5 to 20
+    seed 7
+    at 9 order rx1 via web paracétamol 2 aspirin 3 paracétamol 1
+    at 5 crash web for 100
+    at 30 recover rx1 via aspirin
+    """)
+  transaction = Transaction { number: 0, keeper: 1 }
+  sent: List<Write> = [
+    Write { lot: 1, sequence: 1, quantity: 2 },
+    Write { lot: 0, sequence: 2, quantity: 3 },
+    Write { lot: 1, sequence: 3, quantity: 1 },
+  ]
+
+  expect scenario.nodes.map(node => node.stock) == [10, 4294967295, none]
+  expect scenario.orders == [Order { name: "rx1", transaction, coordinator: 2, writes: sent }]
+  expect scenario.cues == [
+    Cue { time: 9, act: :order(0) },
+    Cue { time: 5, act: :crash(2, 100) },
+    Cue { time: 30, act: :recover(0, transaction) },
+  ]
+  expect scenario.network.seed == 7 and scenario.network.latency == Latency { least: 5, most: 20 }
+}
+
+// What's wrong with a line that's added to the shop.
+fn problem_with(line: Str) -> Text {
+  _ = parse(shop + line) catch bad {
+    expect bad.number == 5
+    return bad.problem
+  }
+
+  "nothing"
+}
+
+test problem_with {
+  "latency 0"                        => "nothing"
+  "lot gauze"                        => "expected `lot NAME STOCK`"
+  "lot gauze -1"                     => "a stock is a whole number from 0 to 4294967295, not `-1`"
+  "lot gauze 4294967296"             => "a stock is a whole number from 0 to 4294967295, not `4294967296`"
+  "lot web 1"                        => "there's already a node named `web`"
+  "node a\u{1b}b"                    => "a name can't have control characters"
+  "at 1 order rx1 via web aspirin 1" => "there's already an order named `rx1`"
+  "at 1 order rx2 via web web 1"     => "`web` isn't a lot"
+  "at 1 order rx2 via web aspirin 0" => "a quantity is a whole number from 1 to 4294967295, not `0`"
+  "at 1 crash app for 5"             => "no earlier line has a lot or node named `app`"
+  "at 1 recover rx2 via web"         => "no earlier line has an order named `rx2`"
+  "latency 9 to 3"                   => "the longest latency is a whole number from 9 to 4294967295, not `3`"
+  "seed x"                           => "a seed is a whole number from 0 to 18446744073709551615, not `x`"
+}
+
+test "an order needs whole pairs, and at least one" {
+  line = "at 1 order rx2 via web" + each("", " aspirin", " aspirin 1 insulin")
+  expect problem_with(line).starts_with("expected `at TIME order NAME via NODE LOT QUANTITY...`")
+}
+
+expect problem_with("sell 3")
+  .starts_with("`sell` isn't a statement, which begins with one of: lot,")
