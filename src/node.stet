@@ -93,6 +93,10 @@ pub fn Node.step(edit self, transaction: Transaction, input: Input) -> List<Effe
   }
 }
 
+pub fn Node.is_recovering(self, transaction: Transaction) -> Bool {
+  @inquiries.get(transaction) is some(inquiry) and inquiry.is_recovering
+}
+
 // Loses all that was only in memory.
 pub fn Node.crash(edit self) { @inquiries.clear() }
 

@@ -1,0 +1,173 @@
+// Plays a scenario on a cluster. This only chooses what happens when, so it can't break a rule that
+// the cluster keeps.
+import random
+import ./cluster { Cluster }
+import ./evidence { Finding }
+import ./scenario { Act, Millis, Scenario }
+import ./writes { NodeId, Transaction }
+
+// A `position` is a place in the cluster's history.
+pub type Event =
+  | ordered(order: Size)
+  | found_down(NodeId, Transaction)  // The node was asked to order or recover while it was down.
+  | crashed(NodeId)
+  | restarted(NodeId)
+  | began_recovery(NodeId, Transaction)
+  | became_committed(Transaction)
+  | acted(position: Size)  // A node decided, or told a customer.
+  | delivered(position: Size)
+  | bounced(position: Size)                    // The packet reached a node that was down.
+  | turned_away(NodeId, Transaction, Finding)  // A write or a record arrived, and is blocked.
+
+pub data Entry { time: Int, event: Event }
+pub data Run { cluster: Cluster, timeline: List<Entry> }
+
+type Task = restart(NodeId) | cue(Act) | arrival(position: Size) | alarm(NodeId, Transaction)
+type Appointment { time: Int, serial: Size, task: Task }
+
+// What the simulation keeps for each node.
+type Host {
+  restart_serial: Size? = none,  // This is set while the node is down.
+  down_until: Int = 0,
+  alarm_serials: Map<Transaction, Size> = Map(),
+}
+
+type Simulation {
+  scenario: Scenario,
+  cluster: Cluster,
+  hosts: List<Host>,
+  rng: random.Rng,
+  agenda: Heap<Appointment> = Heap(),
+  next_serial: Size = 0,
+  now: Int = 0,
+  timeline: List<Entry> = [],
+  committed: Set<Transaction> = Set(),
+}
+
+// Runs until nothing is left to happen, which is when every node has settled all that it stored.
+pub fn run(scenario: Scenario) -> Run {
+  var simulation = Simulation {
+    scenario,
+    cluster: Cluster.new(scenario.nodes.map(node => node.stock else 0)),
+    hosts: List.filled(scenario.nodes.size, Host {}),
+    rng: random.new(scenario.network.seed),
+  }
+
+  for cue in scenario.cues { _ = simulation.schedule(cue.time, :cue(cue.act)) }
+
+  while simulation.agenda.pop(is_before) is some(appointment) { simulation.keep(appointment) }
+
+  Run { cluster: take simulation.cluster, timeline: take simulation.timeline }
+}
+
+// Within one millisecond, restarts come first, and the rest go in the order they were scheduled.
+fn is_before(a: Appointment, b: Appointment) -> Bool {
+  (a.time, a.task is not :restart(_), a.serial) < (b.time, b.task is not :restart(_), b.serial)
+}
+
+fn Simulation.schedule(edit self, wait: Int, task: Task) -> Size {
+  serial = @next_serial
+  @next_serial += 1
+  @agenda.push(Appointment { time: @now + wait, serial, task }, is_before)
+  serial
+}
+
+fn Simulation.note(edit self, event: Event) { @timeline.push(Entry { time: @now, event }) }
+
+fn Simulation.is_down(self, node: NodeId) -> Bool { @hosts[node].restart_serial is not none }
+
+fn Simulation.keep(edit self, appointment: Appointment) {
+  @now = appointment.time
+  first_new = @cluster.history.size
+  match appointment.task {
+    :cue(:order(order)) => @place(order)
+    :cue(:crash(node, downtime)) => @crash(node, downtime)
+    :cue(:recover(node, transaction)) => @suspect(node, transaction)
+    :arrival(position) => @deliver(position)
+    // A restart or an alarm is stale if a later one has taken its place.
+    :restart(node) => if @hosts[node].restart_serial == appointment.serial { @restart(node) }
+    :alarm(node, transaction) => if @hosts[node].alarm_serials.get(transaction)
+        == appointment.serial {
+      _ = @hosts[node].alarm_serials.swap_remove(transaction)
+      @suspect(node, transaction)
+    }
+  }
+
+  for position in first_new..@cluster.history.size { @carry_out(position) }
+}
+
+fn Simulation.place(edit self, number: Size) {
+  order = @scenario.orders[number]
+  if @is_down(order.coordinator) {
+    return @note(:found_down(order.coordinator, order.transaction))
+  }
+
+  @cluster.order(order.coordinator, order.transaction, order.writes)
+  @note(:ordered(number))
+}
+
+fn Simulation.crash(edit self, node: NodeId, downtime: Millis) {
+  if not @is_down(node) { @note(:crashed(node)) }
+
+  down_until = max(@hosts[node].down_until, @now + downtime)
+  restart_serial = @schedule(down_until - @now, :restart(node))
+  @hosts[node] = Host { restart_serial, down_until }
+}
+
+fn Simulation.restart(edit self, node: NodeId) {
+  @hosts[node].restart_serial = none
+  @cluster.restart(node)
+  @note(:restarted(node))
+}
+
+fn Simulation.suspect(edit self, node: NodeId, transaction: Transaction) {
+  if @is_down(node) { return @note(:found_down(node, transaction)) }
+
+  was_recovering = @cluster.nodes[node].is_recovering(transaction)
+  @cluster.suspect(node, transaction)
+  if not was_recovering and @cluster.nodes[node].is_recovering(transaction) {
+    @note(:began_recovery(node, transaction))
+  }
+}
+
+fn Simulation.deliver(edit self, position: Size) {
+  action = @cluster.history[position]
+  transaction = action.transaction
+  :send(to, message) = action.effect else panic("only packets are scheduled to arrive")
+  if @is_down(to) { return @note(:bounced(position)) }
+
+  @cluster.deliver(position)
+  @note(:delivered(position))
+
+  finding: Finding = match message {
+    :stage(_) => :record(@cluster.nodes[to].records[transaction])
+    :write(write) => {
+      :write(write, @cluster.nodes[to].lot.fate(transaction, write) else panic("it has arrived"))
+    }
+    :check_record | :check_write(_) | :answer(_) | :verdict(_) => return
+  }
+
+  if finding is :record(:blocked) | :write(_, :blocked(_)) {
+    @note(:turned_away(to, transaction, finding))
+  } else if not @committed.has(transaction) and @cluster.is_committed(transaction) {
+    @committed.add(transaction)
+    @note(:became_committed(transaction))
+  }
+}
+
+fn Simulation.carry_out(edit self, position: Size) {
+  node = @cluster.history[position].node
+  transaction = @cluster.history[position].transaction
+  match @cluster.history[position].effect {
+    :send(to, _) => _ = @schedule(if to == node { 0 } else { @latency() }, :arrival(position))
+    :set_alarm(wait) => {
+      serial = @schedule(wait.ms(), :alarm(node, transaction))
+      @hosts[node].alarm_serials[transaction] = serial
+    }
+    :decide(_) | :tell_customer(_) => @note(:acted(position))
+  }
+}
+
+fn Simulation.latency(edit self) -> Int {
+  @rng.between(@scenario.network.latency.least, @scenario.network.latency.most)
+}

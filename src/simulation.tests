@@ -1,0 +1,77 @@
+import ./evidence { Outcome }
+import ./parser
+
+const shop = """
+  lot aspirin 10
+  lot insulin 5
+  node web
+  node app
+  at 0 order rx1 via web aspirin 2 insulin 3
+
+  """
+
+fn run_shop(lines: Str) -> Run { run(parser.parse(shop + lines)) }
+
+// When each customer was told, and what.
+fn Run.answers(self) -> List<(Int, Outcome)> {
+  @timeline.filter_map(entry => {
+    :acted(position) = entry.event else return none
+    :tell_customer(verdict) = @cluster.history[position].effect else return none
+    (entry.time, verdict.outcome)
+  })
+}
+
+fn Run.times_of(self, is_wanted: fn(Event) -> Bool) -> List<Int> {
+  @timeline.filter(entry => is_wanted(entry.event)).map(entry => entry.time)
+}
+
+fn Run.reserved(self) -> List<Int> { @cluster.nodes[..2].map(node => Int(node.lot.reserved)) }
+
+test "an order commits in half a round trip, and the customer hears in one" {
+  played = run_shop("")
+  expect played.times_of(event => event is :became_committed(_)) == [10]
+  expect played.answers() == [(20, :committed)] and played.reserved() == [2, 3]
+  expect played.times_of(event => event is :began_recovery(_, _)) == []
+}
+
+test "of two orders at once for the last stock, one gets it and the other holds nothing" {
+  played = run_shop("at 0 order rx2 via app aspirin 1 insulin 3")
+  expect played.answers() == [(20, :committed), (20, :aborted)] and played.reserved() == [2, 3]
+}
+
+test "the keeper commits an order whose coordinator crashed" {
+  played = run_shop("at 5 crash web for 5000")
+  expect played.times_of(event => event is :began_recovery(0, _)) == [210]
+  expect played.answers() == [] and played.reserved() == [2, 3]
+}
+
+test "a write that reached a node that was down is found missing after its restart" {
+  played = run_shop("at 5 crash insulin for 300")
+  expect played.answers() == [(420, :aborted)] and played.reserved() == [0, 0]
+}
+
+test "a lot's write survives its crash, and it recovers the order after its restart" {
+  played = run_shop("at 15 crash insulin for 100")
+  expect played.times_of(event => event is :began_recovery(1, _)) == [515]
+  expect played.answers() == [(20, :committed)] and played.reserved() == [2, 3]
+}
+
+test "overlapping crashes end when the later one does" {
+  played = run_shop("at 50 crash app for 100\nat 60 crash app for " + each("10", "90"))
+  expect played.times_of(event => event is :crashed(_) | :restarted(_)) == [50, 150]
+}
+
+test "a node takes an order just as it restarts, but not while it's down" {
+  played = run_shop("""
+    at 50 crash app for 100
+    at 149 order rx2 via app aspirin 1
+    at 150 order rx3 via app aspirin 4
+    """)
+  expect played.times_of(event => event is :found_down(_, _)) == [149]
+  expect played.reserved() == [6, 3]
+}
+
+test "an order commits on a network that's slower than every timeout" {
+  played = run_shop("latency 100000")
+  expect played.answers() == [(200000, :committed)] and played.reserved() == [2, 3]
+}
