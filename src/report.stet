@@ -1,0 +1,152 @@
+// Puts a run into words: what happened, each verdict's evidence, and how things ended.
+import unicode
+import ./evidence { Finding, Outcome, Verdict }
+import ./packet_names { PacketName, write_name }
+import ./scenario { Order, Scenario }
+import ./simulation { Event, Run }
+import ./writes { Fate, NodeId, Record, Transaction, Write }
+
+const time_width = 7
+const evidence_indent = "\n" + " ".repeat(time_width + 9)
+
+type Report { scenario: read Scenario, run: read Run }
+
+// A trace has every packet too.
+pub fn describe(scenario: Scenario, run: Run, is_trace: Bool) -> Text {
+  report = Report { scenario, run }
+  var text = ""
+  for entry in run.timeline {
+    if entry.event is :delivered(_) and not is_trace { continue }
+    time = "{entry.time}".pad_start(time_width)
+    text.add("{time} ms  {report.event(entry.event)}\n")
+  }
+
+  "{text}\n{report.order_table()}\n{report.lot_table()}"
+}
+
+fn Report.node(self, id: NodeId) -> Str { @scenario.nodes[id].name }
+
+fn Report.order(self, transaction: Transaction) -> Str { @scenario.orders[transaction.number].name }
+
+fn Report.event(self, event: Event) -> Text {
+  match event {
+    :ordered(number) => @placing(@scenario.orders[number])
+    :found_down(node, transaction) =>
+      "{@node(node)} is down, and does nothing about {@order(transaction)}"
+    :crashed(node) => "{@node(node)} crashes"
+    :restarted(node) => "{@node(node)} restarts"
+    :began_recovery(node, transaction) => "{@node(node)} starts a recovery of {@order(transaction)}"
+    :became_committed(transaction) =>
+      "{@order(transaction)} is now committed, though no node knows it yet"
+    :acted(position) => @action(position)
+    :delivered(position) => "{@packet(position)} arrives"
+    :bounced(position) => "{@packet(position)} is lost, since that node is down"
+    :turned_away(node, transaction, finding) => {
+      "{@node(node)} turns away {@order(transaction)} {refusal(finding)}"
+    }
+  }
+}
+
+fn Report.placing(self, order: Order) -> Text {
+  sent = order.writes.map(write => @write(write)).join(", ")
+  "{@node(order.coordinator)} sends {order.name}: {sent} and the record"
+}
+
+fn Report.write(self, write: Write) -> Text {
+  "{write_name(write)} ({write.quantity} {@node(write.lot)})"
+}
+
+fn Report.packet(self, position: Size) -> Text {
+  action = @run.cluster.history[position]
+  :send(to, message) = action.effect else panic("the event is about a packet")
+  name = PacketName.of(message).word()
+  "{@order(action.transaction)} {name} from {@node(action.node)} to {@node(to)}"
+}
+
+fn Report.action(self, position: Size) -> Text {
+  action = @run.cluster.history[position]
+  node = @node(action.node)
+  order = @order(action.transaction)
+  match action.effect {
+    :decide(verdict) => {
+      evidence = @evidence(action.transaction, verdict).join(evidence_indent)
+      "{node} decides that {order} is {verdict.outcome.name.upper_ascii()}{evidence_indent}{evidence}"
+    }
+    :tell_customer(verdict) => "{node} tells the customer that {order} {answer(verdict.outcome)}"
+    :send(_, _) | :set_alarm(_) => panic("the event is about a verdict")
+  }
+}
+
+// A line for the record, and one for each write that it lists.
+fn Report.evidence(self, transaction: Transaction, verdict: Verdict) -> List<Text> {
+  record = verdict.evidence.record else panic("a verdict's evidence has the record")
+  var lines: List<Text> = ["record at {@node(transaction.keeper)}: {record_state(record)}"]
+  for write in verdict.evidence.listed() {
+    state = verdict.evidence.fates.get(write).map(fate => write_state(fate)) else "no answer yet"
+    lines.push("{@write(write)}: {state}")
+  }
+
+  lines
+}
+
+fn record_state(record: Record) -> Text {
+  match record {
+    :staged(listing) => "stored, and lists {listing.writes.map(write_name).join(" ")}"
+    :blocked => "found missing, and blocked for good"
+  }
+}
+
+fn write_state(fate: Fate) -> Text {
+  match fate {
+    :stored => "stored"
+    :blocked(:missing(none)) => "found missing, and blocked for good"
+    :blocked(:missing(some(earlier))) => {
+      "found missing, and blocked for good (the earlier {write_name(earlier)} doesn't count)"
+    }
+    :blocked(:out_of_stock(free)) => "refused for good, with only {free} free"
+    :blocked(:overtaken) => "refused for good, since a later write to the lot has replaced it"
+    :blocked(:settled) => "refused for good, since the verdict came first"
+  }
+}
+
+fn refusal(finding: Finding) -> Text {
+  match finding {
+    :record(record) => "record: {record_state(record)}"
+    :write(write, fate) => "{write_name(write)}: {write_state(fate)}"
+  }
+}
+
+table answer(outcome: Outcome) -> Str {
+  :committed => "succeeded"
+  :aborted   => "failed"
+}
+
+// An order has no verdict if nothing of it was stored and its coordinator was down or crashed.
+fn Report.order_table(self) -> Text {
+  var decided = Map<Transaction, Outcome>(), told = Map<Transaction, Outcome>()
+  for action in @run.cluster.history {
+    if action.effect is :decide(verdict) { decided[action.transaction] = verdict.outcome }
+    if action.effect is :tell_customer(verdict) { told[action.transaction] = verdict.outcome }
+  }
+
+  var rows: List<List<Text>> = [["order", "verdict", "customer heard"]]
+  for order in @scenario.orders {
+    rows.push([
+      order.name,
+      decided.get(order.transaction)?.name else "none",
+      told.get(order.transaction).map(answer) else "nothing",
+    ])
+  }
+
+  unicode.format_table(rows, [])
+}
+
+fn Report.lot_table(self) -> Text {
+  var rows: List<List<Text>> = [["lot", "stock", "reserved"]]
+  for node in @run.cluster.nodes {
+    if @scenario.nodes[node.id].stock is none { continue }
+    rows.push([@node(node.id), "{node.lot.stock}", "{node.lot.reserved}"])
+  }
+
+  unicode.format_table(rows, [:left, :right, :right])
+}
