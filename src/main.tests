@@ -32,6 +32,14 @@ test "a trace shows each packet" with scenarios {
   })
 }
 
+test "a fault that never happens is pointed out" with scenarios {
+  with_tool(() => {
+    input = "lot aspirin 1\nnode web\nat 0 order rx1 via web aspirin 1\nlose rx1 w1 to web"
+    expect run_command("run -", input: input).stdout
+      .contains("\nnote: a fault for rx1 w1 to web found no packet to happen to\n")
+  })
+}
+
 test "bad input prints one message, and exits with 2" with scenarios {
   with_tool(() => {
     expect run_command("run x")

@@ -1,4 +1,4 @@
-// The short names that packets go by.
+// The short names that packets go by, in a trace and in a scenario's faults.
 import ./messages { Message }
 import ./writes { Write }
 
@@ -34,6 +34,20 @@ pub fn PacketName.word(self) -> Text {
     :answer_write(sequence) => "answer-w{sequence}"
     :verdict => "verdict"
   }
+}
+
+// The names of all the packets that a transaction with these writes can have.
+pub fn names_for(sent: [Write]) -> List<PacketName> {
+  var names: List<PacketName> = [:record, :check_record, :answer_record, :verdict]
+  for write in sent {
+    names.extend([
+      :write(write.sequence),
+      :check_write(write.sequence),
+      :answer_write(write.sequence),
+    ])
+  }
+
+  names
 }
 
 pub fn write_name(write: Write) -> Text { PacketName.write(write.sequence).word() }

@@ -1,5 +1,6 @@
 // Reads a scenario from its text, which has one statement on each line. README.md lists them.
-import ./scenario { Act, Cue, Latency, Machine, Millis, Order, Scenario }
+import ./packet_names { names_for }
+import ./scenario { Act, Cue, Fault, Latency, Machine, Millis, Mishap, Order, Scenario, Target }
 import ./writes { NodeId, Quantity, Transaction, Write }
 
 pub data BadLine { number: Int, problem: Text }
@@ -16,6 +17,9 @@ table Statement | form: Str {
   lot           | "`lot NAME STOCK`"
   node          | "`node NAME`"
   at            | "`at TIME order NAME via NODE LOT QUANTITY...`, `at TIME crash NODE for TIME` or `at TIME recover ORDER via NODE`"
+  lose          | "`lose ORDER PACKET to NODE`"
+  delay         | "`delay ORDER PACKET to NODE by TIME`"
+  repeat        | "`repeat ORDER PACKET to NODE after TIME`"
   latency       | "`latency TIME` or `latency TIME to TIME`"
   seed          | "`seed NUMBER`"
 }
@@ -40,6 +44,13 @@ fn Parser.read(edit self, words: [Str]) {
     ["at", time, ..] => {
       cue = Cue { time: millis(time), act: @act(words[2..]) }
       @scenario.cues.push(cue)
+    }
+    ["lose", order, packet, "to", node] => @add_fault(@target(order, packet, node), :loss)
+    ["delay", order, packet, "to", node, "by", time] => {
+      @add_fault(@target(order, packet, node), :delay(millis(time)))
+    }
+    ["repeat", order, packet, "to", node, "after", time] => {
+      @add_fault(@target(order, packet, node), :repeat(millis(time)))
     }
     ["latency", time] => @scenario.network.latency = latency(time, time)
     ["latency", least, "to", most] => @scenario.network.latency = latency(least, most)
@@ -103,6 +114,20 @@ fn Parser.add_order(edit self, name: Str, coordinator: NodeId, pairs: [Str]) -> 
   @transactions[name] = transaction
   @scenario.orders.push(Order { name, transaction, coordinator, writes: sent })
   transaction.number
+}
+
+fn Parser.add_fault(edit self, target: Target, mishap: Mishap) {
+  @scenario.faults.push(Fault { target, mishap })
+}
+
+fn Parser.target(self, order: Str, packet: Str, node: Str) -> Target {
+  transaction = @transaction(order)
+  names = names_for(@scenario.orders[transaction.number].writes)
+  name = names.first_where(known => known.word() == packet) else fail Problem {
+    message: "{order} has no packet `{packet}`, only {names.map(known => known.word()).join(", ")}",
+  }
+
+  Target { transaction, name, to: @node(node) }
 }
 
 fn Parser.node(self, name: Str) -> NodeId {

@@ -12,6 +12,9 @@ test "a scenario with every statement" {
     at 9 order rx1 via web paracétamol 2 aspirin 3 paracétamol 1
     at 5 crash web for 100
     at 30 recover rx1 via aspirin
+    lose rx1 verdict to aspirin
+    delay rx1 w2 to aspirin by 50
+    repeat rx1 answer-w3 to web after 60
     """)
   transaction = Transaction { number: 0, keeper: 1 }
   sent: List<Write> = [
@@ -26,6 +29,11 @@ test "a scenario with every statement" {
     Cue { time: 9, act: :order(0) },
     Cue { time: 5, act: :crash(2, 100) },
     Cue { time: 30, act: :recover(0, transaction) },
+  ]
+  expect scenario.faults == [
+    Fault { target: Target { transaction, name: :verdict, to: 0 }, mishap: :loss },
+    Fault { target: Target { transaction, name: :write(2), to: 0 }, mishap: :delay(50) },
+    Fault { target: Target { transaction, name: :answer_write(3), to: 2 }, mishap: :repeat(60) },
   ]
   expect scenario.network.seed == 7 and scenario.network.latency == Latency { least: 5, most: 20 }
 }
@@ -53,6 +61,7 @@ test problem_with {
   "at 1 crash app for 5"             => "no earlier line has a lot or node named `app`"
   "at 1 recover rx2 via web"         => "no earlier line has an order named `rx2`"
   "latency 9 to 3"                   => "the longest latency is a whole number from 9 to 4294967295, not `3`"
+  "lose rx1 w2 to aspirin"           => "rx1 has no packet `w2`, only record, check-record, answer-record, verdict, w1, check-w1, answer-w1"
   "seed x"                           => "a seed is a whole number from 0 to 18446744073709551615, not `x`"
 }
 

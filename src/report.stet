@@ -21,6 +21,11 @@ pub fn describe(scenario: Scenario, run: Run, is_trace: Bool) -> Text {
     text.add("{time} ms  {report.event(entry.event)}\n")
   }
 
+  for target in run.unused_faults {
+    packet = "{report.order(target.transaction)} {target.name.word()} to {report.node(target.to)}"
+    text.add("note: a fault for {packet} found no packet to happen to\n")
+  }
+
   "{text}\n{report.order_table()}\n{report.lot_table()}"
 }
 
@@ -39,6 +44,9 @@ fn Report.event(self, event: Event) -> Text {
     :became_committed(transaction) =>
       "{@order(transaction)} is now committed, though no node knows it yet"
     :acted(position) => @action(position)
+    :mishap(position, :loss) => "{@packet(position)} is lost"
+    :mishap(position, :delay(extra)) => "{@packet(position)} will be {extra} ms late"
+    :mishap(position, :repeat(extra)) => "{@packet(position)} will arrive again {extra} ms later"
     :delivered(position) => "{@packet(position)} arrives"
     :bounced(position) => "{@packet(position)} is lost, since that node is down"
     :turned_away(node, transaction, finding) => {

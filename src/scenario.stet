@@ -1,4 +1,5 @@
 // What a simulation is asked to do. Nodes and orders are known by their positions in these lists.
+import ./packet_names { PacketName }
 import ./writes { NodeId, Quantity, Transaction, Write }
 
 pub type Millis = u32
@@ -7,6 +8,7 @@ pub data Scenario {
   nodes: List<Machine> = [],
   orders: List<Order> = [],
   cues: List<Cue> = [],
+  faults: List<Fault> = [],
   network: Network = Network {},
 }
 
@@ -18,6 +20,14 @@ pub data Order { name: Text, transaction: Transaction, coordinator: NodeId, writ
 pub data Cue { time: Millis, act: Act }
 
 pub type Act = order(Size) | crash(NodeId, downtime: Millis) | recover(NodeId, Transaction)
+
+// A delay adds to the latency. A repeat's copy arrives that long after the packet itself.
+pub type Mishap = loss | delay(Millis) | repeat(Millis)
+
+pub data Target { transaction: Transaction, name: PacketName, to: NodeId }
+
+// A fault happens once, to the first packet that fits and that no earlier fault has taken.
+pub data Fault { target: Target, mishap: Mishap }
 
 pub data Network { seed: u64 = 1, latency: Latency = Latency { least: 10, most: 10 } }
 

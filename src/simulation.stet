@@ -3,7 +3,8 @@
 import random
 import ./cluster { Cluster }
 import ./evidence { Finding }
-import ./scenario { Act, Millis, Scenario }
+import ./packet_names { PacketName }
+import ./scenario { Act, Millis, Mishap, Scenario, Target }
 import ./writes { NodeId, Transaction }
 
 // A `position` is a place in the cluster's history.
@@ -15,12 +16,13 @@ pub type Event =
   | began_recovery(NodeId, Transaction)
   | became_committed(Transaction)
   | acted(position: Size)  // A node decided, or told a customer.
+  | mishap(position: Size, Mishap)
   | delivered(position: Size)
   | bounced(position: Size)                    // The packet reached a node that was down.
   | turned_away(NodeId, Transaction, Finding)  // A write or a record arrived, and is blocked.
 
 pub data Entry { time: Int, event: Event }
-pub data Run { cluster: Cluster, timeline: List<Entry> }
+pub data Run { cluster: Cluster, timeline: List<Entry>, unused_faults: List<Target> }
 
 type Task = restart(NodeId) | cue(Act) | arrival(position: Size) | alarm(NodeId, Transaction)
 type Appointment { time: Int, serial: Size, task: Task }
@@ -36,6 +38,7 @@ type Simulation {
   scenario: Scenario,
   cluster: Cluster,
   hosts: List<Host>,
+  waiting_faults: Map<Target, List<Mishap>>,
   rng: random.Rng,
   agenda: Heap<Appointment> = Heap(),
   next_serial: Size = 0,
@@ -50,14 +53,23 @@ pub fn run(scenario: Scenario) -> Run {
     scenario,
     cluster: Cluster.new(scenario.nodes.map(node => node.stock else 0)),
     hosts: List.filled(scenario.nodes.size, Host {}),
+    waiting_faults: Map(),
     rng: random.new(scenario.network.seed),
+  }
+
+  for fault in scenario.faults {
+    simulation.waiting_faults.get_or_insert(fault.target, []).push(fault.mishap)
   }
 
   for cue in scenario.cues { _ = simulation.schedule(cue.time, :cue(cue.act)) }
 
   while simulation.agenda.pop(is_before) is some(appointment) { simulation.keep(appointment) }
 
-  Run { cluster: take simulation.cluster, timeline: take simulation.timeline }
+  unused_faults = simulation.waiting_faults.filter_map((target, mishaps) => {
+    if mishaps.is_empty() { none } else { target }
+  })
+
+  Run { cluster: take simulation.cluster, timeline: take simulation.timeline, unused_faults }
 }
 
 // Within one millisecond, restarts come first, and the rest go in the order they were scheduled.
@@ -159,7 +171,10 @@ fn Simulation.carry_out(edit self, position: Size) {
   node = @cluster.history[position].node
   transaction = @cluster.history[position].transaction
   match @cluster.history[position].effect {
-    :send(to, _) => _ = @schedule(if to == node { 0 } else { @latency() }, :arrival(position))
+    // What a node sends to itself doesn't cross the network.
+    :send(to, _) if to == node => _ = @schedule(0, :arrival(position))
+    :send(to, message) =>
+      @transmit(position, Target { transaction, name: PacketName.of(message), to })
     :set_alarm(wait) => {
       serial = @schedule(wait.ms(), :alarm(node, transaction))
       @hosts[node].alarm_serials[transaction] = serial
@@ -168,6 +183,21 @@ fn Simulation.carry_out(edit self, position: Size) {
   }
 }
 
-fn Simulation.latency(edit self) -> Int {
-  @rng.between(@scenario.network.latency.least, @scenario.network.latency.most)
+fn Simulation.transmit(edit self, position: Size, target: Target) {
+  latency = @rng.between(@scenario.network.latency.least, @scenario.network.latency.most)
+  mishap = @scripted_mishap(target)
+  waits: List<Int> = match mishap {
+    none => [latency]
+    some(:loss) => []
+    some(:delay(extra)) => [latency + extra]
+    some(:repeat(extra)) => [latency, latency + extra]
+  }
+
+  if mishap is some(happened) { @note(:mishap(position, happened)) }
+  for wait in waits { _ = @schedule(wait, :arrival(position)) }
+}
+
+fn Simulation.scripted_mishap(edit self, target: Target) -> Mishap? {
+  edit waiting = @waiting_faults.get(target) else return none
+  if waiting.is_empty() { none } else { waiting.remove(0) }
 }

@@ -75,3 +75,27 @@ test "an order commits on a network that's slower than every timeout" {
   played = run_shop("latency 100000")
   expect played.answers() == [(200000, :committed)] and played.reserved() == [2, 3]
 }
+
+test "each fault takes one packet, and a recovery asks until it's answered" {
+  played = run_shop("""
+    lose rx1 answer-w2 to web
+    lose rx1 answer-w2 to web
+    lose rx1 check-w2 to insulin
+    at 15 crash aspirin for 9000
+    at 300 crash insulin for 1
+    """)
+  expect played.times_of(event => event is :mishap(_, :loss)) == [10, 100, 210]
+  expect played.answers() == [(420, :committed)] and played.unused_faults == []
+}
+
+test "a write that beats its check by a millisecond commits, and one that's later aborts" {
+  (delay, outcome) = each((99, Outcome.committed), (101, Outcome.aborted))
+  played = run_shop("delay rx1 w2 to insulin by {delay}")
+  expect played.answers().map(answer => answer.1) == [outcome]
+  expect played.reserved() == if outcome is :committed { [2, 3] } else { [0, 0] }
+}
+
+test "a repeated write reserves nothing more, before the verdict or after it" {
+  played = run_shop("repeat rx1 w2 to insulin after {each(0, 5, 5000)}")
+  expect played.answers() == [(20, :committed)] and played.reserved() == [2, 3]
+}
