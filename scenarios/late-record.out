@@ -7,6 +7,7 @@
     210 ms  aspirin decides that rx1 is ABORTED
                 record at aspirin: found missing, and blocked for good
     410 ms  insulin starts a recovery of rx1
+    430 ms  insulin hears that rx1 is aborted, which ends its recovery
     510 ms  aspirin turns away rx1 record: found missing, and blocked for good
     520 ms  rx1 verdict from aspirin to web is lost, since that node is down
    1005 ms  web restarts

@@ -41,6 +41,10 @@ fn Report.event(self, event: Event) -> Text {
     :crashed(node) => "{@node(node)} crashes"
     :restarted(node) => "{@node(node)} restarts"
     :began_recovery(node, transaction) => "{@node(node)} starts a recovery of {@order(transaction)}"
+    :joined_verdict(node, transaction) => {
+      outcome = @run.cluster.nodes[node].verdicts[transaction].outcome
+      "{@node(node)} hears that {@order(transaction)} is {outcome.name}, which ends its recovery"
+    }
     :became_committed(transaction) =>
       "{@order(transaction)} is now committed, though no node knows it yet"
     :acted(position) => @action(position)

@@ -14,6 +14,7 @@ pub type Event =
   | crashed(NodeId)
   | restarted(NodeId)
   | began_recovery(NodeId, Transaction)
+  | joined_verdict(NodeId, Transaction)  // A recovery ended on hearing another node's verdict.
   | became_committed(Transaction)
   | acted(position: Size)  // A node decided, or told a customer.
   | mishap(position: Size, Mishap)
@@ -148,8 +149,10 @@ fn Simulation.deliver(edit self, position: Size) {
   :send(to, message) = action.effect else panic("only packets are scheduled to arrive")
   if @is_down(to) { return @note(:bounced(position)) }
 
+  was_recovering = @cluster.nodes[to].is_recovering(transaction)
   @cluster.deliver(position)
   @note(:delivered(position))
+  if was_recovering and message is :verdict(_) { @note(:joined_verdict(to, transaction)) }
 
   finding: Finding = match message {
     :stage(_) => :record(@cluster.nodes[to].records[transaction])
