@@ -1,6 +1,8 @@
 // Reads a scenario from its text, which has one statement on each line. README.md lists them.
 import ./packet_names { names_for }
-import ./scenario { Act, Cue, Fault, Latency, Machine, Millis, Mishap, Order, Scenario, Target }
+import ./scenario {
+  Act, Cue, Fault, Latency, Machine, Millis, Mishap, Order, Risk, Scenario, Target,
+}
 import ./writes { NodeId, Quantity, Transaction, Write }
 
 pub data BadLine { number: Int, problem: Text }
@@ -17,9 +19,9 @@ table Statement | form: Str {
   lot           | "`lot NAME STOCK`"
   node          | "`node NAME`"
   at            | "`at TIME order NAME via NODE LOT QUANTITY...`, `at TIME crash NODE for TIME` or `at TIME recover ORDER via NODE`"
-  lose          | "`lose ORDER PACKET to NODE`"
-  delay         | "`delay ORDER PACKET to NODE by TIME`"
-  repeat        | "`repeat ORDER PACKET to NODE after TIME`"
+  lose          | "`lose ORDER PACKET to NODE` or `lose N%`"
+  delay         | "`delay ORDER PACKET to NODE by TIME` or `delay N% by TIME`"
+  repeat        | "`repeat ORDER PACKET to NODE after TIME` or `repeat N% after TIME`"
   latency       | "`latency TIME` or `latency TIME to TIME`"
   seed          | "`seed NUMBER`"
 }
@@ -52,6 +54,9 @@ fn Parser.read(edit self, words: [Str]) {
     ["repeat", order, packet, "to", node, "after", time] => {
       @add_fault(@target(order, packet, node), :repeat(millis(time)))
     }
+    ["lose", chance] => @scenario.network.loss_percent = percent(chance, most: 99)
+    ["delay", chance, "by", time] => @scenario.network.delays = risk(chance, time)
+    ["repeat", chance, "after", time] => @scenario.network.repeats = risk(chance, time)
     ["latency", time] => @scenario.network.latency = latency(time, time)
     ["latency", least, "to", most] => @scenario.network.latency = latency(least, most)
     ["seed", seed] => {
@@ -156,6 +161,16 @@ fn check_name(name: Str) {
 fn latency(least: Str, most: Str) -> Latency {
   low = millis(least)
   Latency { least: low, most: number(most, "the longest latency", least: low) }
+}
+
+fn risk(chance: Str, longest: Str) -> Risk {
+  Risk { percent: percent(chance, most: 100), longest: millis(longest) }
+}
+
+fn percent(word: Str, most: u32) -> u32 {
+  digits = word.strip_suffix("%")
+    else fail Problem { message: "expected a chance such as 5%, not `{word}`" }
+  number(digits, "this percentage", least: 0, most: most)
 }
 
 fn millis(word: Str) -> Millis { number(word, "a time in milliseconds", least: 0) }

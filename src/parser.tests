@@ -1,3 +1,5 @@
+import ./scenario { Network }
+
 const shop = "lot aspirin 10\nlot insulin 0\nnode web\nat 0 order rx1 via web aspirin 1\n"
 
 test "a scenario with every statement" {
@@ -9,6 +11,9 @@ test "a scenario with every statement" {
     node web
     latency 5 to 20
     seed 7
+    lose 99%
+    delay 100% by 70
+    repeat 3% after 80
     at 9 order rx1 via web paracétamol 2 aspirin 3 paracétamol 1
     at 5 crash web for 100
     at 30 recover rx1 via aspirin
@@ -35,7 +40,13 @@ test "a scenario with every statement" {
     Fault { target: Target { transaction, name: :write(2), to: 0 }, mishap: :delay(50) },
     Fault { target: Target { transaction, name: :answer_write(3), to: 2 }, mishap: :repeat(60) },
   ]
-  expect scenario.network.seed == 7 and scenario.network.latency == Latency { least: 5, most: 20 }
+  expect scenario.network == Network {
+    seed: 7,
+    latency: Latency { least: 5, most: 20 },
+    loss_percent: 99,
+    delays: Risk { percent: 100, longest: 70 },
+    repeats: Risk { percent: 3, longest: 80 },
+  }
 }
 
 // What's wrong with a line that's added to the shop.
@@ -62,6 +73,9 @@ test problem_with {
   "at 1 recover rx2 via web"         => "no earlier line has an order named `rx2`"
   "latency 9 to 3"                   => "the longest latency is a whole number from 9 to 4294967295, not `3`"
   "lose rx1 w2 to aspirin"           => "rx1 has no packet `w2`, only record, check-record, answer-record, verdict, w1, check-w1, answer-w1"
+  "lose 100%"                        => "this percentage is a whole number from 0 to 99, not `100`"
+  "delay 101% by 5"                  => "this percentage is a whole number from 0 to 100, not `101`"
+  "repeat 5 after 5"                 => "expected a chance such as 5%, not `5`"
   "seed x"                           => "a seed is a whole number from 0 to 18446744073709551615, not `x`"
 }
 

@@ -29,6 +29,19 @@ pub data Target { transaction: Transaction, name: PacketName, to: NodeId }
 // A fault happens once, to the first packet that fits and that no earlier fault has taken.
 pub data Fault { target: Target, mishap: Mishap }
 
-pub data Network { seed: u64 = 1, latency: Latency = Latency { least: 10, most: 10 } }
+pub data Network {
+  seed: u64 = 1,
+  latency: Latency = Latency { least: 10, most: 10 },
+  loss_percent: LossPercent = 0,
+  delays: Risk = Risk {},
+  repeats: Risk = Risk {},
+}
+
+// If every packet were lost, a recovery would go on asking forever.
+pub type LossPercent = u32 where it <= 99
+pub type Percent = u32 where it <= 100
+
+// The chance of a delay or a repeat, and the longest time that it takes.
+pub data Risk { percent: Percent = 0, longest: Millis = 0 }
 
 pub data Latency { least: Millis, most: Millis } where least <= most

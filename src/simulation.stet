@@ -4,7 +4,7 @@ import random
 import ./cluster { Cluster }
 import ./evidence { Finding }
 import ./packet_names { PacketName }
-import ./scenario { Act, Millis, Mishap, Scenario, Target }
+import ./scenario { Act, Millis, Mishap, Network, Scenario, Target }
 import ./writes { NodeId, Transaction }
 
 // A `position` is a place in the cluster's history.
@@ -188,7 +188,7 @@ fn Simulation.carry_out(edit self, position: Size) {
 
 fn Simulation.transmit(edit self, position: Size, target: Target) {
   latency = @rng.between(@scenario.network.latency.least, @scenario.network.latency.most)
-  mishap = @scripted_mishap(target)
+  mishap = @scripted_mishap(target) else random_mishap(@scenario.network, edit @rng)
   waits: List<Int> = match mishap {
     none => [latency]
     some(:loss) => []
@@ -203,4 +203,17 @@ fn Simulation.transmit(edit self, position: Size, target: Target) {
 fn Simulation.scripted_mishap(edit self, target: Target) -> Mishap? {
   edit waiting = @waiting_faults.get(target) else return none
   if waiting.is_empty() { none } else { waiting.remove(0) }
+}
+
+fn random_mishap(network: Network, edit rng: random.Rng) -> Mishap? {
+  if rng.below(100) < network.loss_percent { return :loss }
+  if rng.below(100) < network.delays.percent {
+    return :delay(Millis(rng.between(0, network.delays.longest)))
+  }
+
+  if rng.below(100) < network.repeats.percent {
+    return :repeat(Millis(rng.between(0, network.repeats.longest)))
+  }
+
+  none
 }

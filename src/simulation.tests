@@ -99,3 +99,16 @@ test "a repeated write reserves nothing more, before the verdict or after it" {
   played = run_shop("repeat rx1 w2 to insulin after {each(0, 5, 5000)}")
   expect played.answers() == [(20, :committed)] and played.reserved() == [2, 3]
 }
+
+test "a certain mishap happens to every packet, and a fault takes its place" {
+  played = run_shop("repeat 100% after 3\ndelay rx1 w1 to aspirin by 7")
+  sent = played.cluster.history.count(action => action.effect is :send(_, _))
+  expect played.times_of(event => event is :mishap(_, :repeat(0..=3))).size == sent - 1
+  expect played.times_of(event => event is :mishap(_, :delay(7))) == [0]
+}
+
+test "an order is settled in the end, even if most packets are lost" (seed: u32) {
+  played = run_shop("seed {seed}\nlose 80%\ndelay 50% by 2000")
+  [(_, outcome)] = played.answers() else panic("the customer is told once")
+  expect played.reserved() == if outcome is :committed { [2, 3] } else { [0, 0] }
+}
