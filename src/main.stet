@@ -1,7 +1,8 @@
-// The command: it reads a scenario, plays it, and prints the report.
+// The command: it reads or makes up a scenario, plays it, and prints the report.
 import cli
 import io
 import system
+import ./generator
 import ./parser
 import ./report
 import ./simulation
@@ -9,12 +10,22 @@ import ./simulation
 // Simulates pharmacy stock transactions that commit in one round, through crashes and late packets.
 type Command =
   | run(file: cli.FileOrDash, RunOptions)  // play a scenario file, or - for standard input
+  | random(RandomOptions)                  // make up a scenario, and play it
 
 data RunOptions {
   trace: Bool,  // print every packet too
 }
 
+data RandomOptions {
+  seed: u64 = 1,                     // the same seed gives the same run
+  orders: generator.OrderCount = 8,  // how many orders are placed
+  lots: generator.LotCount = 3,      // how many lots there are
+  trace: Bool,                       // print every packet too
+  scenario: Bool,                    // print the scenario, and don't play it
+}
+
 Command is cli.Cli
+RandomOptions is cli.Cli
 RunOptions is cli.Cli
 
 // Each holds the message for the user.
@@ -36,6 +47,10 @@ fn play(text: Str, is_trace: Bool) -> Text {
 fn obey(command: Command) {
   output = match command {
     :run(file, options) => play(read_scenario(file), options.trace)
+    :random(options) => {
+      text = generator.generate(options.seed, options.orders, options.lots)
+      if options.scenario { text } else { play(text, options.trace) }
+    }
   }
 
   io.with_stdout(add => add(output)) catch e {

@@ -32,6 +32,15 @@ test "a trace shows each packet" with scenarios {
   })
 }
 
+test "a random scenario can be saved, and plays the same again" with scenarios {
+  with_tool(() => {
+    saved = run_command("random --seed 5 --orders 3 --lots 7 --scenario").stdout
+    played = run_command("random --seed 5 --orders 3 --lots 7")
+    expect played.exit_code == 0 and played == run_command("run -", input: saved)
+    expect played != run_command("random --seed 6 --orders 3 --lots 7")
+  })
+}
+
 test "a fault that never happens is pointed out" with scenarios {
   with_tool(() => {
     input = "lot aspirin 1\nnode web\nat 0 order rx1 via web aspirin 1\nlose rx1 w1 to web"
@@ -49,6 +58,7 @@ test "bad input prints one message, and exits with 2" with scenarios {
     scenarios.write_file("binary", [u8(255)])
     expect run_command("run binary")
       == CommandResult { exit_code: 2, stderr: "lotcommit: the scenario isn't UTF-8\n" }
+    expect run_command("random --lots 0").exit_code == 2
     expect run_command("walk").exit_code == 2
   })
 }
