@@ -98,7 +98,7 @@ pub fn Cluster.suspect(edit self, node: NodeId, transaction: Transaction) {
 // Crashes a node and starts it again. While it's down, the driver just gives it nothing to do.
 pub fn Cluster.restart(edit self, node: NodeId) {
   @nodes[node].crash()
-  for transaction in @nodes[node].unsettled() { @step(node, transaction, :resumption) }
+  for transaction in @nodes[node].unsettled.keys() { @step(node, transaction, :resumption) }
 }
 
 fn Cluster.step(edit self, node: NodeId, transaction: Transaction, input: Input) {

@@ -50,7 +50,7 @@ fn Cluster.drain(edit self, start: Size) {
 fn Cluster.recover_all(edit self) {
   start = @history.size
   for node in 0..=lot_count {
-    for transaction in @nodes[node].unsettled() { @suspect(node, transaction) }
+    for transaction in @nodes[node].unsettled.keys() { @suspect(node, transaction) }
   }
 
   @drain(start)

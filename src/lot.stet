@@ -44,13 +44,6 @@ pub fn Lot.is_settled(self, transaction: Transaction) -> Bool {
   @accounts.get(transaction) is some(account) and account.is_settled
 }
 
-// The transactions that hold stock, and whose verdict hasn't come.
-pub fn Lot.unsettled(self) -> List<Transaction> {
-  @accounts.filter_map((transaction, account) => {
-    if account.held > 0 and not account.is_settled { transaction } else { none }
-  })
-}
-
 // Stores a write that has just arrived, unless something rules it out. A repeat changes nothing.
 pub fn Lot.store(edit self, transaction: Transaction, write: Write) -> Fate {
   claim @fate(transaction, write) == result

@@ -26,10 +26,16 @@ pub type Node {
   pub readonly lot: Lot,
   pub readonly records: Map<Transaction, Record> = Map(),
   pub readonly verdicts: Map<Transaction, Verdict> = Map(),
-  inquiries: Map<Transaction, Inquiry> = Map(),  // Only this is lost in a crash.
+  pub readonly unsettled: Set<Transaction> = Set(),  // What a restart has to resume.
+  inquiries: Map<Transaction, Inquiry> = Map(),      // Only this is lost in a crash.
 }
   claim every transaction: Transaction {
     @lot.is_settled(transaction) == @verdicts.has(transaction)
+  }
+
+  // No crash makes a node overlook stock that it holds for an undecided transaction.
+  claim every transaction: Transaction {
+    @lot.held(transaction) == 0 or @verdicts.has(transaction) or @unsettled.has(transaction)
   }
 
   // Once a lot knows the verdict, it holds exactly the committed quantity, or nothing.
@@ -100,16 +106,6 @@ pub fn Node.is_recovering(self, transaction: Transaction) -> Bool {
 // Loses all that was only in memory.
 pub fn Node.crash(edit self) { @inquiries.clear() }
 
-// The transactions that a restarted node has to resume.
-pub fn Node.unsettled(self) -> List<Transaction> {
-  var found = Set.of(@lot.unsettled())
-  for transaction, record in @records {
-    if record is :staged(_) and not @verdicts.has(transaction) { found.add(transaction) }
-  }
-
-  found.keys()
-}
-
 // The record goes out with the writes and not after them, which is what saves a round.
 fn Node.coordinate(edit self, transaction: Transaction, sent: [Write]) -> List<Effect> {
   if @verdicts.get(transaction) is some(verdict) { return [:tell_customer(verdict)] }
@@ -140,11 +136,10 @@ fn Node.receive(
   if @verdicts.get(transaction) is some(verdict) { return [:send(from, :verdict(verdict))] }
 
   reply: List<Effect> = [:send(from, :answer(finding))]
-  if finding is :record(:staged(_)) | :write(_, :stored) {
-    reply + @watch(transaction)
-  } else {
-    reply
-  }
+  if finding is :record(:blocked) | :write(_, :blocked(_)) { return reply }
+
+  @unsettled.add(transaction)
+  reply + @watch(transaction)
 }
 
 // Makes sure that the node will notice if the transaction is abandoned.
@@ -195,6 +190,7 @@ fn Node.settle(edit self, transaction: Transaction, verdict: Verdict) -> List<Ef
 
   @lot.settle(transaction, verdict.committed_write(@id))
   @verdicts[transaction] = verdict
+  _ = @unsettled.swap_remove(transaction)
   inquiry = @inquiries.swap_remove(transaction) else return []
   if inquiry.is_customer_waiting { [:tell_customer(verdict)] } else { [] }
 }

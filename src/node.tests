@@ -40,7 +40,7 @@ test "a coordinator that crashed has no customer to tell" {
   var node = Node.new(0, 0)
   _ = node.step(order, :order([to_one, to_two]))
   node.crash()
-  expect node.unsettled() == [] and node.step(order, :packet(1, :verdict(commit()))) == []
+  expect node.unsettled.keys() == [] and node.step(order, :packet(1, :verdict(commit()))) == []
 }
 
 test "a recovery reads the record, checks each write, and repeats only what's unanswered" {
@@ -65,11 +65,11 @@ test "a node watches what it has stored until the verdict comes, across a crash"
   request = each(Message.stage(listing()), Message.write(to_one))
   expect node.step(order, :packet(0, request)).last() == :set_alarm(200ms)
   node.crash()
-  expect node.unsettled() == [order] and node.step(order, :resumption) == [:set_alarm(200ms)]
+  expect node.unsettled.keys() == [order] and node.step(order, :resumption) == [:set_alarm(200ms)]
 
   _ = node.step(order, :packet(0, :write(to_one)))
   _ = node.step(order, :packet(0, :verdict(commit())))
-  expect node.unsettled() == [] and node.lot.reserved == 2
+  expect node.unsettled.keys() == [] and node.lot.reserved == 2
 }
 
 test "a node that knows the verdict passes it on" {

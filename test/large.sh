@@ -1,0 +1,27 @@
+#!/bin/sh
+# Plays a long random day and one very wide order through the built program, $PROGRAM.
+set -eu
+
+"$PROGRAM" random --orders 50000 --lots 5 > out
+awk '
+  /^order +verdict/ { table = "orders"; next }
+  /^lot +stock/ { table = "lots"; next }
+  NF == 0 { next }
+  table == "orders" {
+    orders++
+    if ($2 == "committed") committed++
+    if (($3 == "succeeded" && $2 != "committed") || ($3 == "failed" && $2 != "aborted")) wrong++
+  }
+  table == "lots" { lots++; if ($3 > $2) wrong++ }
+  END { exit !(orders == 50000 && lots == 5 && committed > 10000 && wrong == 0) }
+' out
+
+# The coordinator crashes, so a recovery has to check all 2,000 writes.
+awk 'BEGIN {
+  for (i = 0; i < 2000; i++) print "lot lot" i " 5"
+  printf "node web\nat 0 order rx1 via web"
+  for (i = 0; i < 2000; i++) printf " lot%d 3", i
+  print "\nat 5 crash web for 1000"
+}' | "$PROGRAM" run - > out
+[ "$(grep -c '^ *w[0-9]* (3 lot[0-9]*): stored$' out)" = 2000 ]
+[ "$(grep -c '^lot[0-9]*  *5  *3$' out)" = 2000 ]
