@@ -44,21 +44,23 @@ pub fn Evidence.listed(self) -> List<Write> {
 // The listed writes that nothing has been heard of.
 pub fn Evidence.unanswered(self) -> List<Write> { @listed().filter(write => not @fates.has(write)) }
 
-pub type Verdict { pub readonly outcome: Outcome, pub readonly evidence: Evidence }
+// A verdict goes to every listed lot, so its copies share their evidence.
+pub type Verdict { pub readonly outcome: Outcome, pub readonly evidence: Frozen<Evidence> }
   // **Enough evidence.** There's no way to make a verdict without it.
   claim @evidence.shows(@outcome)
 
 pub fn Verdict.of(evidence: Evidence) -> Verdict? {
   claim (result is none) == not (evidence.shows(:committed) or evidence.shows(:aborted))
-  claim if result is some(verdict) { identical(verdict.evidence, evidence) }
+  claim if result is some(verdict) { identical(verdict.evidence.value, evidence) }
 
-  :staged(listing) = try evidence.record else return Verdict { outcome: :aborted, evidence }
+  :staged(listing) = try evidence.record
+    else return Verdict { outcome: :aborted, evidence: Frozen.of(evidence) }
   if listing.writes.any(write => evidence.fates.get(write) is some(:blocked(_))) {
-    return Verdict { outcome: :aborted, evidence }
+    return Verdict { outcome: :aborted, evidence: Frozen.of(evidence) }
   }
 
   if not listing.writes.all(write => evidence.fates.has(write)) { return none }
-  Verdict { outcome: :committed, evidence }
+  Verdict { outcome: :committed, evidence: Frozen.of(evidence) }
 }
 
 // The write whose quantity this lot has to keep reserved.
