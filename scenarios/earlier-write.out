@@ -1,16 +1,16 @@
       0 ms  web sends rx1: w1 (2 aspirin), w2 (1 insulin), w3 (3 insulin) and the record
       0 ms  rx1 w3 from web to insulin will be 500 ms late
       5 ms  web crashes
-     20 ms  rx1 answer-record from aspirin to web is lost, since that node is down
-     20 ms  rx1 answer-w1 from aspirin to web is lost, since that node is down
-     20 ms  rx1 answer-w2 from insulin to web is lost, since that node is down
+     20 ms  rx1 answer-record from aspirin to web is lost, since its receiver is down
+     20 ms  rx1 answer-w1 from aspirin to web is lost, since its receiver is down
+     20 ms  rx1 answer-w2 from insulin to web is lost, since its receiver is down
     210 ms  aspirin starts a recovery of rx1
     230 ms  aspirin decides that rx1 is ABORTED
                 record at aspirin: stored, and lists w1 w3
                 w1 (2 aspirin): stored
                 w3 (3 insulin): found missing, and blocked for good (the earlier w2 doesn't count)
     510 ms  insulin turns away rx1 w3: found missing, and blocked for good (the earlier w2 doesn't count)
-    520 ms  rx1 verdict from insulin to web is lost, since that node is down
+    520 ms  rx1 verdict from insulin to web is lost, since its receiver is down
    1005 ms  web restarts
 
 order  verdict  customer heard

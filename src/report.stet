@@ -52,7 +52,7 @@ fn Report.event(self, event: Event) -> Text {
     :mishap(position, :delay(extra)) => "{@packet(position)} will be {extra} ms late"
     :mishap(position, :repeat(extra)) => "{@packet(position)} will arrive again {extra} ms later"
     :delivered(position) => "{@packet(position)} arrives"
-    :bounced(position) => "{@packet(position)} is lost, since that node is down"
+    :bounced(position) => "{@packet(position)} is lost, since its receiver is down"
     :turned_away(node, transaction, finding) => {
       "{@node(node)} turns away {@order(transaction)} {refusal(finding)}"
     }
