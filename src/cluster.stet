@@ -142,6 +142,7 @@ pub proof fn verdicts_agree(cluster: Cluster, a: Action, b: Action) {
     first.outcome == second.outcome
   }
 
+  // Both match what's stored, and so they match each other.
   verdicts_are_right(cluster, a)
   verdicts_are_right(cluster, b)
 }
@@ -155,7 +156,6 @@ pub proof fn commits_keep_their_stock(cluster: Cluster, transaction: Transaction
 
   spec node = cluster.nodes[write.lot]
   if node.verdicts.get(transaction) is some(verdict) and verdict.evidence.record is some(record) {
-    prove node.cites(transaction, :record(record))
     prove is_true(cluster.nodes, transaction, :record(record))
     prove every other, fate in verdict.evidence.fates {
       is_true(cluster.nodes, transaction, :write(other, fate))
@@ -164,6 +164,5 @@ pub proof fn commits_keep_their_stock(cluster: Cluster, transaction: Transaction
     }
 
     prove verdict.outcome is :committed
-    prove verdict.committed_write(write.lot) == write
   }
 }

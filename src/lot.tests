@@ -67,6 +67,14 @@ test "a write that arrives after the verdict takes no stock" {
   expect lot.reserved == 0
 }
 
+test "a second settling doesn't release what the first kept" {
+  var lot = Lot.new(10)
+  _ = lot.store(first, write_of(1, 4))
+  lot.settle(first, write_of(1, 4))
+  lot.settle(first, none)
+  expect lot.reserved == 4
+}
+
 test "the largest quantities don't overflow" {
   most = u32.max_value()
   var lot = Lot.new(most)
