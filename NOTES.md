@@ -14,3 +14,18 @@
 5. A lot never has more reserved than it has in stock, and what a committed order reserved stays reserved.
 6. The evidence that's printed for a verdict is true, and is enough for that verdict.
 7. Once the nodes are up and packets get through, no stock stays held for an abandoned order.
+
+## Other rules
+- A node starts a recovery if it has no verdict after 100 ms as the coordinator, 200 ms as the record's keeper, or 400 ms as another lot. The last two start counting again after a restart.
+- A lost write isn't sent again, so it aborts its order. A recovery repeats its unanswered checks after 100 ms, and then doubles the wait, up to a minute.
+- One blocked write is enough for an abort, so the evidence may show "no answer yet" for others.
+- A write that's refused for want of stock is refused for good, and aborts its order if it's listed.
+- Until a lot has the verdict, it holds the largest quantity that it has stored for the order. An earlier write that arrives after a later one was stored or blocked is refused.
+- A customer whose coordinator crashes before the verdict hears nothing, even if the order is committed.
+- An order's verdict is "none" if no part of it was ever stored, and nobody recovered it. An order that's placed at a node that's down is never sent.
+- Every crashed node restarts, and crashes that overlap end with the later one. A run ends when nothing is left to happen, so `lose 100%` is refused.
+- Within one millisecond, restarts come first, then the scenario's `at` lines in their order, and then packets and alarms.
+- What a node sends to itself arrives at once, and no fault touches it.
+- A packet has at most one mishap. A fault that names it comes first, and then the chances of loss, delay and repeat, in that order. Several faults for the same packet take one sending each, and a fault that never happens gets a note in the report.
+- Of two `seed` or `latency` lines, or two chances of one kind, the later counts.
+- A scenario's times, stocks and quantities go up to 4,294,967,295, and a quantity is at least 1. So that its times fit, `random` makes at most 25,000,000 orders.
