@@ -65,6 +65,14 @@ pub fn Verdict.of(evidence: Evidence) -> Verdict? {
 
 // The write whose quantity this lot has to keep reserved.
 pub fn Verdict.committed_write(self, lot: NodeId) -> Write? {
+  claim every write: Write {
+    (result == write)
+      == (@outcome is :committed
+        and write.lot == lot
+        and @evidence.record is some(:staged(staged))
+        and staged.writes.has(write))
+  }
+
   (:committed, some(:staged(listing))) = (@outcome, @evidence.record) else return none
   listing.write_to(lot)
 }
