@@ -20,6 +20,7 @@ type Inquiry {
   is_recovering: Bool = false,
   retry_wait: Duration = 100ms,
 }
+  claim 100ms <= @retry_wait <= longest_retry_wait
 
 pub type Node {
   pub readonly id: NodeId,
@@ -71,6 +72,9 @@ pub fn Node.step(edit self, transaction: Transaction, input: Input) -> List<Effe
   proved require input is not :packet(_, message) or message.is_for(transaction, @id)
   claim keeps_decisions(old self, self)
   claim every effect in result { effect.is_well_addressed(transaction) }
+
+  // **No long silence.** These limits are NOTES.md's, so they don't follow the constants above.
+  claim every effect in result { effect is not :set_alarm(wait) or 100ms <= wait <= 1m }
 
   // A node makes nothing up. What it remembers or passes on, it was told or has on its own disk.
   claim every other: Transaction {

@@ -53,6 +53,15 @@ test "a recovery reads the record, checks each write, and repeats only what's un
   expect node.hear(:write(to_two, :stored)).first() == :decide(commit())
 }
 
+test "a recovery doubles its wait up to a minute, and never gives up" {
+  var node = Node.new(3, 0)
+  doubling: List<Int> = [100, 200, 400, 800, 1600, 3200, 6400, 12_800, 25_600, 51_200]
+  for wait in doubling + List.filled(100, 60_000) {
+    expect node.step(order, :suspicion)
+      == [:send(1, :check_record), :set_alarm(Duration.from_ms(wait))]
+  }
+}
+
 test "a record that was found missing can't land, even after a crash" {
   var node = Node.new(1, 10)
   expect node.step(order, :packet(2, :check_record)) == [:send(2, :answer(:record(:blocked)))]

@@ -50,6 +50,17 @@ test "a write that reached a node that was down is found missing after its resta
   expect played.answers() == [(420, :aborted)] and played.reserved() == [0, 0]
 }
 
+test "stock is released within a minute of the end of a day's outage" {
+  played = run_shop("at 5 crash web for 90000000\nat 5 crash insulin for 86400000")
+  checks = played.times_of(event => {
+    event is :bounced(position) and played.cluster.history[position].node == 0
+  })
+
+  expect checks.size > 1440 and checks[checks.size - 1] - checks[checks.size - 2] == 60_000
+  [decided] = played.times_of(event => event is :acted(_)) else panic("only the keeper decides")
+  expect 86_400_005 < decided <= 86_460_025 and played.reserved() == [0, 0]
+}
+
 test "a lot's write survives its crash, and it recovers the order after its restart" {
   played = run_shop("at 15 crash insulin for 100")
   expect played.times_of(event => event is :began_recovery(1, _)) == [515]
