@@ -1,12 +1,32 @@
 // One lot's stock, and the fate of every write that has been sent to it or asked about. All of this
 // survives a crash.
-import ./writes { Fate, Quantity, Transaction, Write }
+import ./writes { Fate, Quantity, Reason, Transaction, Write }
 
 // What a lot knows about one transaction.
 type Account { fates: Map<Write, Fate> = Map(), held: Quantity = 0, is_settled: Bool = false }
   // The lot doesn't know which write is the listed one, so it holds enough for any of them.
   claim @is_settled
     or every write, fate in @fates { fate is not :stored or write.quantity <= @held }
+
+  // **True reasons.** The reason that a write was blocked for stays true, whatever arrives later.
+  claim every write, fate in @fates { fate is not :blocked(reason) or @bears_out(write, reason) }
+
+spec fn Account.bears_out(self, write: Write, reason: Reason) -> Bool {
+  match reason {
+    :missing(none) => every other, fate in @fates {
+      fate is not :stored or other.sequence >= write.sequence
+    }
+    // The earlier write is stored, and nothing between it and the missing one is.
+    :missing(some(earlier)) => @fates.get(earlier) == :stored
+      and earlier.sequence < write.sequence
+      and every other, fate in @fates {
+        fate is not :stored or not (earlier.sequence < other.sequence < write.sequence)
+      }
+    :out_of_stock(free) => free < write.quantity
+    :overtaken => any other, _ in @fates { other.sequence > write.sequence }
+    :settled => @is_settled
+  }
+}
 
 pub type Lot {
   pub readonly stock: Quantity,
@@ -53,6 +73,15 @@ pub fn Lot.store(edit self, transaction: Transaction, write: Write) -> Fate {
     (result is :stored) == (old @reserved + write.quantity <= @stock)
   }
 
+  // Only a check finds a write missing, and what's free is all that other transactions don't hold.
+  claim if (old self).fate(transaction, write) is none {
+    match result {
+      :blocked(:missing(_)) => false
+      :blocked(:out_of_stock(free)) => free == @stock - (@reserved - @held(transaction))
+      :stored | :blocked(:overtaken | :settled) => true
+    }
+  }
+
   edit account = @accounts.get_or_insert(transaction, Account {})
   if account.fates.get(write) is some(known) { return known }
 
@@ -80,6 +109,7 @@ pub fn Lot.check(edit self, transaction: Transaction, write: Write) -> Fate {
 
   // **No stand-ins.** Only this very write counts, whatever else the lot has stored.
   claim (result is :stored) == ((old self).fate(transaction, write) == :stored)
+  claim if (old self).fate(transaction, write) is none { result is :blocked(:missing(_)) }
 
   edit account = @accounts.get_or_insert(transaction, Account {})
   if account.fates.get(write) is some(known) { return known }
@@ -90,6 +120,8 @@ pub fn Lot.check(edit self, transaction: Transaction, write: Write) -> Fate {
 }
 
 fn Account.stored_before(self, write: Write) -> Write? {
+  claim @bears_out(write, :missing(result))
+
   earlier =
     @fates.keys().filter(other => other.sequence < write.sequence and @fates[other] is :stored)
   earlier.max_by(other => other.sequence)

@@ -42,6 +42,18 @@ test "an earlier write of the same quantity doesn't stand in, whoever made it" {
   expect lot.check(second, write_of(1, 4)) == :blocked(:missing(none))
 }
 
+test "a check names the latest earlier write that's stored, and none that was refused" {
+  var lot = Lot.new(10)
+  _ = lot.store(first, write_of(1, 4))
+  _ = lot.store(first, write_of(2, 3))
+  expect lot.store(first, write_of(3, 11)) == :blocked(:out_of_stock(10))
+  _ = lot.store(first, write_of(5, 2))
+  expect lot.check(first, write_of(4, 1)) == :blocked(:missing(write_of(2, 3)))
+
+  expect lot.store(second, write_of(1, 7)) == :blocked(:out_of_stock(6))
+  expect lot.check(second, write_of(2, 1)) == :blocked(:missing(none))
+}
+
 test "a later write replaces an earlier one, and doesn't add to it" {
   var lot = Lot.new(10)
   _ = lot.store(first, write_of(1, 8))
