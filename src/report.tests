@@ -1,0 +1,282 @@
+// Audits printed traces. The audit knows only what a reader of the scenario and its trace would,
+// and shares no code with the nodes. From the packets that arrive, it works out what the lots do
+// and what has to be printed next. A line that it can't account for fails the test.
+import ./generator
+import ./parser
+import ./simulation
+
+// A write, as the scenario asks for it.
+data Item { name: Text, lot: Text, quantity: Int }
+
+// What one node has to do with one order.
+data Part { held: Int = 0, has_verdict: Bool = false, is_recovering: Bool = false }
+
+data Basket {
+  time: Int,
+  coordinator: Text,
+  items: List<Item>,
+  states: Map<Text, Text> = Map(),  // How the record and each write have to be described.
+  parts: Map<Text, Part> = Map(),
+  is_customer_waiting: Bool = false,
+  verdict: Text = "none",
+  heard: Text = "nothing",
+}
+
+type Audit {
+  lines: Deque<Text> = Deque(),  // What's left to read, with one space between words.
+  stocks: Map<Text, Int> = Map(),
+  baskets: Map<Text, Basket> = Map(),
+  down: Set<Text> = Set(),
+  now: Int = 0,
+}
+
+const found_missing = "found missing, and blocked for good"
+
+fn number_in(word: Str) -> Int { word.to_int() else panic("{word} isn't a number") }
+
+fn Item.label(self) -> Text { "{@name} ({@quantity} {@lot})" }
+
+fn Basket.wanted(self, lot: Str) -> Item? { @items.last_where(item => item.lot == lot) }
+
+fn Basket.listed(self) -> List<Item> { @items.filter(item => @wanted(item.lot) == item) }
+
+fn Basket.part(self, node: Str) -> Part { @parts.get(node) else Part {} }
+
+fn Basket.is_stored(self, name: Str) -> Bool { (@states.get(name) else "").starts_with("stored") }
+
+fn Basket.is_complete(self) -> Bool {
+  @is_stored("record") and @listed().all(item => @is_stored(item.name))
+}
+
+fn Basket.outcome(self) -> Text {
+  if @is_complete() { "committed" } else { "aborted" }
+}
+
+fn Basket.sold(self, lot: Str) -> Int {
+  if @is_complete() { @wanted(lot)?.quantity else 0 } else { 0 }
+}
+
+// Decides the record or a write, when it or its check is the first to arrive.
+fn Basket.decide(edit self, name: Str, is_check: Bool, unreserved: Int) {
+  if name == "record" {
+    listed = @listed().map(item => item.name).join(" ")
+    @states[name] = if is_check { found_missing } else { "stored, and lists {listed}" }
+    return
+  }
+
+  number = number_in(name[1..])
+  item = @items[number - 1]
+  earlier =
+    @items[..number - 1].last_where(other => other.lot == item.lot and @is_stored(other.name))
+  free = unreserved + @part(item.lot).held
+  state: Text = if is_check {
+    found_missing + (earlier.map(other => " (the earlier {other.name} doesn't count)") else "")
+  } else if @part(item.lot).has_verdict {
+    "refused for good, since the verdict came first"
+  } else if @items[number..].any(other => other.lot == item.lot and @states.has(other.name)) {
+    "refused for good, since a later write to the lot has replaced it"
+  } else if item.quantity > free {
+    "refused for good, with only {free} free"
+  } else {
+    "stored"
+  }
+
+  edit part = @parts.get_or_insert(item.lot, Part {})
+  if state == "stored" { part.held = max(part.held, item.quantity) }
+  @states[name] = state
+}
+
+fn Audit.read_scenario(edit self, words: [Str]) {
+  if words is ["lot", lot, stock] { @stocks[lot] = number_in(stock) }
+  ["at", time, "order", order, "via", coordinator, ..] = words else return
+  var items = List<Item>()
+  for index, pair in words[6..].chunks(2) {
+    items.push(Item { name: "w{index + 1}", lot: pair[0], quantity: number_in(pair[1]) })
+  }
+
+  @baskets[order] = Basket { time: number_in(time), coordinator, items }
+}
+
+fn Audit.next_line(edit self) -> Text { @lines.pop_front() else panic("the report ends early") }
+
+fn Audit.expect_event(edit self, event: Str) { expect @next_line() == "{@now} ms {event}" }
+
+fn Audit.read_event(edit self, event: Str) {
+  match event.words().list() {
+    [node, "sends", order, ..] => {
+      edit basket = @baskets[order.trim_suffix(":")]
+      sent = basket.items.map(item => item.label()).join(", ")
+      expect event == "{basket.coordinator} sends {order} {sent} and the record"
+      expect @now == basket.time and not @down.has(node) and not basket.part(node).has_verdict
+      basket.is_customer_waiting = true
+    }
+    [node, "is", "down,", "and", "does", "nothing", "about", _] => expect @down.has(node)
+    [node, "crashes"] => @crash(node)
+    [node, "restarts"] => expect @down.swap_remove(node)
+    [node, "starts", "a", "recovery", "of", order] => {
+      edit part = @baskets[order].parts.get_or_insert(node, Part {})
+      expect not (@down.has(node) or part.has_verdict or part.is_recovering)
+      part.is_recovering = true
+    }
+    [node, "decides", "that", order, "is", outcome] => {
+      expect outcome == @baskets[order].outcome().upper_ascii()
+      @baskets[order].verdict = outcome.lower_ascii()
+      @read_evidence(order)
+      @settle(order, node)
+    }
+    [order, packet, "from", _, "to", node, "arrives"] => @arrive(order, packet, node)
+    [_, _, "from", _, "to", node, "is", "lost,", ..] => expect @down.has(node)
+    [_, _, "from", sender, "to", node, "is" | "will", ..] => expect sender != node
+    else => panic("nothing accounts for `{event}`")
+  }
+}
+
+fn Audit.crash(edit self, node: Str) {
+  expect @down.add(node)
+  for order in @baskets.keys() {
+    edit basket = @baskets[order]
+    basket.parts.get_or_insert(node, Part {}).is_recovering = false
+    if basket.coordinator == node { basket.is_customer_waiting = false }
+  }
+}
+
+fn Audit.arrive(edit self, order: Str, packet: Str, node: Str) {
+  expect not @down.has(node)
+  if packet.starts_with("answer-") { return }
+  if packet == "verdict" {
+    if @baskets[order].part(node).is_recovering {
+      outcome = @baskets[order].outcome()
+      @expect_event("{node} hears that {order} is {outcome}, which ends its recovery")
+    }
+
+    return @settle(order, node)
+  }
+
+  name = packet.trim_prefix("check-")
+  was_complete = @baskets[order].is_complete()
+  if not @baskets[order].states.has(name) {
+    unreserved = @stocks[node] - @baskets.values().sum(basket => basket.part(node).held)
+    @baskets[order].decide(name, is_check: name != packet, unreserved: unreserved)
+  }
+
+  if name == packet and not @baskets[order].is_stored(name) {
+    @expect_event("{node} turns away {order} {name}: {@baskets[order].states[name]}")
+  } else if @baskets[order].is_complete() and not was_complete {
+    @expect_event("{order} is now committed, though no node knows it yet")
+  }
+}
+
+// A commit has to show that all is stored, and an abort that something is blocked.
+fn Audit.read_evidence(edit self, order: Str) {
+  basket = @baskets[order]
+  expect @next_line() == "record at {basket.items[0].lot}: {basket.states["record"]}"
+  if not basket.is_stored("record") { return }
+
+  var shows_a_block = false
+  for item in basket.listed() {
+    line = @next_line()
+    if not basket.is_complete() and line == "{item.label()}: no answer yet" { continue }
+    expect line == "{item.label()}: {basket.states[item.name]}"
+    if not basket.is_stored(item.name) { shows_a_block = true }
+  }
+
+  expect shows_a_block != basket.is_complete()
+}
+
+fn Audit.settle(edit self, order: Str, node: Str) {
+  edit basket = @baskets[order]
+  basket.parts[node] = Part { held: basket.sold(node), has_verdict: true }
+  if node != basket.coordinator or not basket.is_customer_waiting { return }
+
+  basket.is_customer_waiting = false
+  basket.heard = if basket.is_complete() { "succeeded" } else { "failed" }
+  @expect_event("{node} tells the customer that {order} {@baskets[order].heard}")
+}
+
+// By the end, every customer who's still waiting has an answer, and only what's sold is reserved.
+fn Audit.expect_tables(self) {
+  var rows: List<Text> = ["order verdict customer heard"]
+  for order, basket in @baskets {
+    expect (basket.verdict == "committed") == basket.is_complete()
+    expect basket.verdict != "none" or basket.states.all((name, _) => not basket.is_stored(name))
+    expect not basket.is_customer_waiting and basket.parts.all((_, part) => not part.is_recovering)
+    rows.push("{order} {basket.verdict} {basket.heard}")
+  }
+
+  rows.extend(["", "lot stock reserved"])
+  for lot, stock in @stocks {
+    sold = @baskets.values().sum(basket => basket.sold(lot))
+    expect sold <= stock
+    rows.push("{lot} {stock} {sold}")
+  }
+
+  expect @lines.map(line => line) == rows and @down.is_empty()
+}
+
+fn audited_trace(text: Str) -> Text {
+  scenario = parser.parse(text)
+  trace = describe(scenario, simulation.run(scenario), is_trace: true)
+  var audit = Audit {}
+  for line in text.lines() { audit.read_scenario(line.words().list()) }
+  for line in trace.lines() { audit.lines.push_back(line.words().list().join(" ")) }
+  loop {
+    line = audit.next_line()
+    (time, some(event)) = line.cut_text(" ms ") else break
+    expect number_in(time) >= audit.now
+    audit.now = number_in(time)
+    audit.read_event(event)
+  }
+
+  audit.expect_tables()
+  trace
+}
+
+type FewLots = u32 where 1 <= it <= 8
+
+// A later line about the network takes the place of the generator's.
+table Weather | lines: Str {
+  usual       | ""
+  lossy       | "lose 30%"
+  slow        | "latency 0 to 500\nrepeat 30% after 2000"
+}
+
+test "each line of a report fits the scenario and the packets that arrived" (
+  seed: u64,
+  lots: FewLots,
+  weather: Weather,
+) {
+  text = generator.generate(seed, 12, lots)
+  expect text.lines().count(line => line.contains(" order ")) == 12
+  expect text.lines().count(line => line.starts_with("lot ")) == lots
+  _ = audited_trace(text + weather.lines)
+}
+
+test "a long day has every kind of trouble, and passes the audit" {
+  trace = audited_trace(generator.generate(1, 300, 3))
+  for phrase in [
+    "succeeded",
+    "failed",
+    "crashes",
+    "does nothing",
+    "doesn't count",
+    "free",
+    "has replaced it",
+    "verdict came first",
+    "record: found missing",
+    "no answer yet",
+    "is committed, which ends its recovery",
+    "is aborted, which ends its recovery",
+  ] {
+    expect trace.contains(phrase)
+  }
+}
+
+test "a missing write is set beside the latest earlier one that's stored" {
+  trace = audited_trace("""
+    lot insulin 5
+    node web
+    at 0 order rx1 via web insulin 1 insulin 2 insulin 6 insulin 3
+    lose rx1 w4 to insulin
+    """)
+  expect trace.contains("w4 (3 insulin): {found_missing} (the earlier w2 doesn't count)")
+}
