@@ -22,7 +22,7 @@
 - A write that's refused for want of stock is refused for good, and aborts its order if it's listed.
 - Until a lot has the verdict, it holds the largest quantity that it has stored for the order. An earlier write that arrives after a later one was stored or blocked is refused.
 - A customer whose coordinator crashes before the verdict hears nothing, even if the order is committed.
-- An order's verdict is "none" if no part of it was ever stored, and nobody recovered it. An order that's placed at a node that's down is never sent.
+- An order's verdict is "none" if no part of it was ever stored, and nobody recovered it. An order that's placed at a node that's down is never sent. Nor is one whose coordinator has aborted it already, by a recovery that came before the order, and its customer is told at once that it failed.
 - Every crashed node restarts, and crashes that overlap end with the later one. A run ends when nothing is left to happen, so `lose 100%` is refused.
 - Within one millisecond, restarts come first, then the scenario's `at` lines in their order, and then packets and alarms.
 - What a node sends to itself arrives at once, and no fault touches it.

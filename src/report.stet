@@ -36,6 +36,8 @@ fn Report.order(self, transaction: Transaction) -> Str { @scenario.orders[transa
 fn Report.event(self, event: Event) -> Text {
   match event {
     :ordered(number) => @placing(@scenario.orders[number])
+    :found_decided(node, transaction) =>
+      "{@node(node)} already has a verdict on {@order(transaction)}, and sends nothing"
     :found_down(node, transaction) =>
       "{@node(node)} is down, and does nothing about {@order(transaction)}"
     :crashed(node) => "{@node(node)} crashes"

@@ -110,6 +110,13 @@ fn Audit.read_event(edit self, event: Str) {
       expect @now == basket.time and not @down.has(node) and not basket.part(node).has_verdict
       basket.is_customer_waiting = true
     }
+    [node, "already", "has", "a", "verdict", "on", word, ..] => {
+      order = word.trim_suffix(",")
+      edit basket = @baskets[order]
+      expect node == basket.coordinator and @now == basket.time and basket.part(node).has_verdict
+      basket.is_customer_waiting = true
+      @settle(order, node)
+    }
     [node, "is", "down,", "and", "does", "nothing", "about", _] => expect @down.has(node)
     [node, "crashes"] => @crash(node)
     [node, "restarts"] => expect @down.swap_remove(node)
@@ -238,6 +245,7 @@ table Weather | lines: Str {
   usual       | ""
   lossy       | "lose 30%"
   slow        | "latency 0 to 500\nrepeat 30% after 2000"
+  hasty       | "at 0 recover rx2 via web\nat 0 recover rx3 via app\nat 0 recover rx4 via aspirin"
 }
 
 test "each line of a report fits the scenario and the packets that arrived" (
@@ -279,4 +287,14 @@ test "a missing write is set beside the latest earlier one that's stored" {
     lose rx1 w4 to insulin
     """)
   expect trace.contains("w4 (3 insulin): {found_missing} (the earlier w2 doesn't count)")
+}
+
+test "an order that was recovered before it was placed isn't said to be sent" {
+  trace = audited_trace("""
+    lot insulin 5
+    node web
+    at 100 order rx1 via web insulin 1
+    at 0 recover rx1 via web
+    """)
+  expect trace.contains("100 ms  web already has a verdict on rx1, and sends nothing\n")
 }

@@ -10,6 +10,8 @@ import ./writes { NodeId, Transaction }
 // A `position` is a place in the cluster's history.
 pub type Event =
   | ordered(order: Size)
+  // A recovery gave the coordinator a verdict before the order.
+  | found_decided(NodeId, Transaction)
   | found_down(NodeId, Transaction)  // The node was asked to order or recover while it was down.
   | crashed(NodeId)
   | restarted(NodeId)
@@ -115,8 +117,11 @@ fn Simulation.place(edit self, number: Size) {
     return @note(:found_down(order.coordinator, order.transaction))
   }
 
+  is_decided = @cluster.nodes[order.coordinator].verdicts.has(order.transaction)
   @cluster.order(order.coordinator, order.transaction, order.writes)
-  @note(:ordered(number))
+  @note(
+    if is_decided { :found_decided(order.coordinator, order.transaction) } else { :ordered(number) }
+  )
 }
 
 fn Simulation.crash(edit self, node: NodeId, downtime: Millis) {
