@@ -3,12 +3,19 @@
 import ./evidence { Finding, Verdict }
 import ./messages { Effect, Input }
 import ./node { Node, keeps_decisions }
-import ./writes { Listing, NodeId, Quantity, Transaction, Write }
+import ./writes { Listing, NodeId, Quantity, Transaction, Write, last_write_to, wanted }
 
 // Something that a node did.
 pub data Action { node: NodeId, transaction: Transaction, effect: Effect }
 
-pub type Cluster { pub readonly nodes: List<Node>, pub readonly history: List<Action> = [] }
+// The writes that each customer asked for. Only proofs keep these.
+pub type Orders = SpecMap<Transaction, List<Write>>
+
+pub type Cluster {
+  pub readonly nodes: List<Node>,
+  pub readonly history: List<Action> = [],
+  pub readonly orders: ProofOnly<Orders> = proof_only(SpecMap()),
+}
   claim every id, node in @nodes { node.id == id }
   claim every action in @history { action.effect.is_well_addressed(action.transaction) }
 
@@ -28,6 +35,19 @@ pub type Cluster { pub readonly nodes: List<Node>, pub readonly history: List<Ac
     }
   }
 
+  // **True records.** Every record that's sent or stored lists just what its customer last asked of
+  // each lot.
+  claim every action in @history {
+    action.effect is not :send(_, :stage(listing))
+      or is_ordered(@orders, action.transaction, listing)
+  }
+
+  claim every node in @nodes {
+    every transaction, record in node.records {
+      record is not :staged(listing) or is_ordered(@orders, transaction, listing)
+    }
+  }
+
   // **Blocked for good.** Nothing that's stored or blocked ever changes.
   claim every method {
     @nodes.size == old @nodes.size
@@ -39,6 +59,10 @@ spec fn Action.verdict(self) -> Verdict? {
     :decide(verdict) | :tell_customer(verdict) | :send(_, :verdict(verdict)) => verdict
     else => none
   }
+}
+
+spec fn is_ordered(orders: Orders, transaction: Transaction, listing: Listing) -> Bool {
+  orders.get(transaction) is some(sent) and listing.stands_for(sent)
 }
 
 spec fn staged_listing(nodes: [Node], transaction: Transaction) -> Listing? {
@@ -80,6 +104,11 @@ pub fn Cluster.is_committed(self, transaction: Transaction) -> Bool {
 }
 
 pub fn Cluster.order(edit self, coordinator: NodeId, transaction: Transaction, sent: [Write]) {
+  // An order may be placed again, but its name can't be used for other writes.
+  proved require @orders.get(transaction) is not some(earlier) or earlier == sent
+  claim @orders == (old @orders).with_entry(transaction, sent)
+
+  @orders = proof_only(@orders.with_entry(transaction, sent))
   @step(coordinator, transaction, :order(copy sent))
 }
 
@@ -106,6 +135,10 @@ fn Cluster.step(edit self, node: NodeId, transaction: Transaction, input: Input)
   proved require every finding: Finding {
     if input.cites(finding) { is_true(@nodes, transaction, finding) }
   }
+
+  proved require input is not :order(sent) or @orders.get(transaction) == sent
+  proved require input is not :packet(_, :stage(listing))
+    or is_ordered(@orders, transaction, listing)
 
   effects = @nodes[node].step(transaction, input)
   @history.append(effects.map(effect => Action { node, transaction, effect }))
@@ -164,5 +197,69 @@ pub proof fn commits_keep_their_stock(cluster: Cluster, transaction: Transaction
     }
 
     prove verdict.outcome is :committed
+  }
+}
+
+// **Success means what the customer asked for.** Each lot holds the last quantity that the order
+// has for it, and once it has the verdict, no more.
+pub proof fn success_reserves_the_order(cluster: Cluster, action: Action, lot: NodeId) {
+  require cluster.history.has(action)
+  require action.effect is :tell_customer(verdict) and verdict.outcome is :committed
+
+  claim cluster.orders.get(action.transaction) is some(sent)
+    and if lot < cluster.nodes.size {
+      holds(cluster.nodes[lot], action.transaction, wanted(sent, lot))
+    } else {
+      last_write_to(sent, lot) is none
+    }
+
+  verdicts_are_right(cluster, action)
+  if lot < cluster.nodes.size { settled_lots_are_right(cluster, action.transaction, lot) }
+  if cluster.orders.get(action.transaction) is some(sent)
+      and last_write_to(sent, lot) is some(write) {
+    prove write.lot == lot
+    prove staged_listing(cluster.nodes, action.transaction) is some(listing)
+      and listing.writes.has(write)
+    commits_keep_their_stock(cluster, action.transaction, write)
+  }
+}
+
+spec fn holds(node: Node, transaction: Transaction, quantity: Quantity) -> Bool {
+  node.lot.held(transaction) >= quantity
+    and (node.lot.held(transaction) == quantity or not node.verdicts.has(transaction))
+}
+
+// What a lot owes a transaction: the customer's last quantity if it's committed, or else nothing.
+pub spec fn Cluster.owed(self, transaction: Transaction, lot: NodeId) -> Quantity {
+  if is_all_stored(@nodes, transaction) and @orders.get(transaction) is some(sent) {
+    wanted(sent, lot)
+  } else {
+    0
+  }
+}
+
+// **A verdict that a node keeps is right too,** and leaves its lot holding just what it owes.
+pub proof fn settled_lots_are_right(cluster: Cluster, transaction: Transaction, lot: NodeId) {
+  require lot < cluster.nodes.size
+
+  claim if cluster.nodes[lot].verdicts.get(transaction) is some(verdict) {
+    (verdict.outcome is :committed) == is_all_stored(cluster.nodes, transaction)
+      and cluster.nodes[lot].lot.held(transaction) == cluster.owed(transaction, lot)
+  }
+
+  spec node = cluster.nodes[lot]
+  if node.verdicts.get(transaction) is some(verdict) and verdict.evidence.record is some(record) {
+    prove is_true(cluster.nodes, transaction, :record(record))
+    prove every other, fate in verdict.evidence.fates {
+      is_true(cluster.nodes, transaction, :write(other, fate))
+    } by {
+      prove node.cites(transaction, :write(other, fate))
+    }
+
+    prove (verdict.outcome is :committed) == is_all_stored(cluster.nodes, transaction)
+    if verdict.outcome is :committed and cluster.orders.get(transaction) is some(sent) {
+      prove record is :staged(listing) and listing.stands_for(sent)
+      prove verdict.committed_write(lot) == last_write_to(sent, lot)
+    }
   }
 }

@@ -95,6 +95,27 @@ pub fn Node.step(edit self, transaction: Transaction, input: Input) -> List<Effe
     }
   }
 
+  // **The customer's order is what's sent,** all of it and nothing else.
+  claim if input is :order(sent) and not (old @verdicts).has(transaction) {
+    (any effect in result { effect is :send(_, :stage(_)) })
+      and every write in sent { result.has(:send(write.lot, :write(write))) }
+  }
+
+  claim every effect in result {
+    match effect {
+      :send(_, :stage(listing)) => input is :order(sent) and listing.stands_for(sent)
+      :send(_, :write(write)) => input is :order(sent) and sent.has(write)
+      else => true
+    }
+  }
+
+  // A keeper stages only the listing that it was sent.
+  claim every other, record in @records {
+    if record is :staged(listing) and (old @records).get(other) != record {
+      other == transaction and input is :packet(_, :stage(arrived)) and arrived == listing
+    }
+  }
+
   match input {
     :order(sent) => @coordinate(transaction, sent)
     :packet(from, message) => @receive(transaction, from, message)

@@ -14,6 +14,7 @@ type Parser {
   node_ids: Map<Text, NodeId> = Map(),
   transactions: Map<Text, Transaction> = Map(),
 }
+  claim @scenario.is_numbered()
 
 table Statement | form: Str {
   lot           | "`lot NAME STOCK`"
@@ -27,6 +28,8 @@ table Statement | form: Str {
 }
 
 pub fn parse(text: Str) -> Scenario {
+  claim if succeeds { result.is_numbered() }
+
   var parser = Parser {}
   for index, line in text.lines() {
     words = line.cut('#').0.words().list()

@@ -12,6 +12,11 @@ pub data Scenario {
   network: Network = Network {},
 }
 
+// Each order's transaction has its position as its number, so no two orders share one.
+pub spec fn Scenario.is_numbered(self) -> Bool {
+  every number, order in @orders { order.transaction.number == number }
+}
+
 // One that has no stock keeps no lot, and only coordinates and recovers.
 pub data Machine { name: Text, stock: Quantity? }
 

@@ -49,9 +49,22 @@ type Simulation {
   timeline: List<Entry> = [],
   committed: Set<Transaction> = Set(),
 }
+  claim @scenario.is_numbered() and has_only_orders_of(@cluster, @scenario)
+
+// Whether every order that the cluster was given is one of the scenario's, unchanged.
+pub spec fn has_only_orders_of(cluster: Cluster, scenario: Scenario) -> Bool {
+  every transaction: Transaction {
+    cluster.orders.get(transaction) is not some(sent)
+      or (transaction.number < scenario.orders.size
+        and scenario.orders[transaction.number].writes == sent)
+  }
+}
 
 // Runs until nothing is left to happen, which is when every node has settled all that it stored.
 pub fn run(scenario: Scenario) -> Run {
+  proved require scenario.is_numbered()
+  claim has_only_orders_of(result.cluster, scenario)
+
   var simulation = Simulation {
     scenario,
     cluster: Cluster.new(scenario.nodes.map(node => node.stock else 0)),

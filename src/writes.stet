@@ -30,6 +30,23 @@ spec fn is_last_for_its_lot(sent: [Write], at: Int) -> Bool {
   0 <= at < sent.size and every later in at + 1..sent.size { sent[later].lot != sent[at].lot }
 }
 
+pub spec fn last_write_to(sent: [Write], lot: NodeId) -> Write? {
+  sent.last_where(write => write.lot == lot)
+}
+
+// What a customer who sent these writes wants of a lot.
+pub spec fn wanted(sent: [Write], lot: NodeId) -> Quantity {
+  last_write_to(sent, lot)?.quantity else 0
+}
+
+// Whether this lists the last write to each lot, and nothing else.
+pub spec fn Listing.stands_for(self, sent: [Write]) -> Bool {
+  opaque
+  every write: Write {
+    @writes.has(write) == (last_write_to(sent, write.lot) == write)
+  }
+}
+
 // Lists the last write to each lot. The earlier ones were changed by it.
 pub fn Listing.of(sent: [Write]) -> Listing {
   claim every at, write in sent {
@@ -37,6 +54,7 @@ pub fn Listing.of(sent: [Write]) -> Listing {
   }
 
   claim every write in result.writes { sent.has(write) }
+  claim result.stands_for(sent)
 
   var listed = List<Write>()
   for at, write in sent {
