@@ -48,6 +48,8 @@ pub type Cluster {
     }
   }
 
+  claim every node in @nodes { node.is_prompt() }
+
   // **Blocked for good.** Nothing that's stored or blocked ever changes.
   claim every method {
     @nodes.size == old @nodes.size

@@ -43,6 +43,18 @@ pub spec fn Effect.cites(self, finding: Finding) -> Bool {
   }
 }
 
+pub spec fn Message.is_check(self) -> Bool { self is :check_record | :check_write(_) }
+
+// Whether a recovery that gets this message has no need to repeat that check.
+pub spec fn Message.answers(self, check: Message) -> Bool {
+  match self {
+    :verdict(_) => true
+    :answer(:record(_)) => check is :check_record
+    :answer(:write(write, _)) => check == :check_write(write)
+    :stage(_) | :write(_) | :check_record | :check_write(_) => false
+  }
+}
+
 // Whether this is the node that the message has to go to.
 pub spec fn Message.is_for(self, transaction: Transaction, node: NodeId) -> Bool {
   match self {

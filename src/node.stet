@@ -34,6 +34,8 @@ pub type Node {
     @lot.is_settled(transaction) == @verdicts.has(transaction)
   }
 
+  claim every transaction: Transaction { not (@awaits(transaction) and @verdicts.has(transaction)) }
+
   // No crash makes a node overlook stock that it holds for an undecided transaction.
   claim every transaction: Transaction {
     @lot.held(transaction) == 0 or @verdicts.has(transaction) or @unsettled.has(transaction)
@@ -63,6 +65,45 @@ pub spec fn keeps_decisions(before: Node, after: Node) -> Bool {
     every finding: Finding {
       if before.has_decided(transaction, finding) { after.has_decided(transaction, finding) }
     }
+  }
+}
+
+pub spec fn Node.awaits(self, transaction: Transaction) -> Bool { @inquiries.has(transaction) }
+
+pub spec fn Node.has_answer(self, transaction: Transaction, check: Message) -> Bool {
+  inquiry = @inquiries.get(transaction) else return @verdicts.has(transaction)
+  match check {
+    :check_record => inquiry.evidence.record is not none
+    :check_write(write) => inquiry.evidence.fates.has(write)
+    :stage(_) | :write(_) | :answer(_) | :verdict(_) => false
+  }
+}
+
+// Whether the node waits only for the verdicts that its findings aren't enough for.
+pub spec fn Node.is_prompt(self) -> Bool {
+  every _, inquiry in @inquiries {
+    not (inquiry.evidence.shows(:committed) or inquiry.evidence.shows(:aborted))
+  }
+}
+
+// Whether the node has stopped waiting only for a verdict, and has forgotten no answer.
+pub spec fn keeps_answers(before: Node, after: Node, transaction: Transaction) -> Bool {
+  after.verdicts.has(transaction)
+    or (not before.verdicts.has(transaction)
+      and (after.awaits(transaction) or not before.awaits(transaction))
+      and every check: Message {
+        after.has_answer(transaction, check) or not before.has_answer(transaction, check)
+      })
+}
+
+// Whether the findings leave this check to be made.
+pub spec fn Node.needs(self, transaction: Transaction, check: Message) -> Bool {
+  inquiry = @inquiries.get(transaction) else return false
+  not @has_answer(transaction, check) and match check {
+    :check_record => true
+    :check_write(write) =>
+      inquiry.evidence.record is some(:staged(listing)) and listing.writes.has(write)
+    :stage(_) | :write(_) | :answer(_) | :verdict(_) => false
   }
 }
 
@@ -115,6 +156,29 @@ pub fn Node.step(edit self, transaction: Transaction, input: Input) -> List<Effe
       other == transaction and input is :packet(_, :stage(arrived)) and arrived == listing
     }
   }
+
+  // **No stalling.** A recovery asks all that it needs to, each check is answered at once, the
+  // answers are kept, and enough of them make a verdict.
+  claim if input is :suspicion {
+    (@awaits(transaction) or @verdicts.has(transaction))
+      and (not @needs(transaction, :check_record)
+        or result.has(:send(transaction.keeper, :check_record)))
+      and every write: Write {
+        not @needs(transaction, :check_write(write))
+          or result.has(:send(write.lot, :check_write(write)))
+      }
+  }
+
+  claim if input is :packet(from, check) and check.is_check() {
+    result.first() is some(:send(to, reply)) and to == from and reply.answers(check)
+  }
+
+  claim if input is :packet(_, reply) and (old self).awaits(transaction) {
+    every check: Message { @has_answer(transaction, check) or not reply.answers(check) }
+  }
+
+  claim every other: Transaction { keeps_answers(old self, self, other) }
+  claim @is_prompt() or not (old self).is_prompt()
 
   match input {
     :order(sent) => @coordinate(transaction, sent)
