@@ -1,8 +1,10 @@
 // Several nodes, and the worst network that they could have. A packet that has been sent can be
 // delivered at any later time, any number of times, or never. Whoever drives the cluster chooses.
+part progress
+
 import ./evidence { Finding, Verdict }
-import ./messages { Effect, Input }
-import ./node { Node, keeps_decisions }
+import ./messages { Effect, Input, Message }
+import ./node { Node, keeps_answers, keeps_decisions }
 import ./writes { Listing, NodeId, Quantity, Transaction, Write, last_write_to, wanted }
 
 // Something that a node did.
@@ -123,6 +125,14 @@ pub fn Cluster.deliver(edit self, position: Size) {
 
 // Makes a node take the transaction for abandoned, rightly or not.
 pub fn Cluster.suspect(edit self, node: NodeId, transaction: Transaction) {
+  claim every check: Message {
+    if @nodes[node].needs(transaction, check) {
+      any position in (old @history.size)..@history.size {
+        @history[position].effect is :send(_, sent) and sent == check
+      }
+    }
+  }
+
   @step(node, transaction, :suspicion)
 }
 

@@ -128,3 +128,45 @@ test "a recovery commits just when the record and the listed writes came first" 
     == Set.of([if should_commit { Outcome.committed } else { :aborted }])
   expect_settled(cluster, [Placed { transaction, sent }])
 }
+
+// Plays a round in which only the alarm's own checks and their replies get through, and returns it.
+fn Cluster.rehearse_round(edit self, node: NodeId, transaction: Transaction) -> List<Move> {
+  start = @history.size
+  @suspect(node, transaction)
+  end = @history.size
+  var moves = List<Move>()
+  for position in start..end {
+    if @history[position].effect is not :send(_, _) { continue }
+    for packet in [position, @history.size] {
+      @deliver(packet)
+      moves.push(:deliver(packet))
+    }
+  }
+
+  moves
+}
+
+// The proof says nothing unless the function returns true, so this shows when it does.
+test "two rounds release an abandoned order's stock, unless a reply is lost" {
+  sent = [Write { lot: 0, sequence: 1, quantity: 2 }, Write { lot: 1, sequence: 2, quantity: 3 }]
+  transaction = Transaction { number: 0, keeper: 0 }
+  var cluster = new_cluster()
+  cluster.order(coordinator, transaction, sent)
+
+  // The history begins with the record, and then the writes. Lot 0's write never arrives.
+  cluster.deliver(0)
+  cluster.deliver(2)
+
+  var rehearsal = copy cluster
+  first = rehearsal.rehearse_round(1, transaction) + [Move.restart(0), :restart(coordinator)]
+  rehearsal.restart(0)
+  rehearsal.restart(coordinator)
+  second = rehearsal.rehearse_round(1, transaction)
+
+  // The second move brings the reply from lot 0.
+  is_lost = each(false, true)
+  baskets: Baskets = Map.of_pairs([(transaction, copy sent[..])])
+  moves = if is_lost { second[..1] } else { second[..] }
+  expect cluster.recover_in_two_rounds(1, transaction, baskets, first, moves) == not is_lost
+  expect cluster.nodes[1].lot.reserved == if is_lost { 3 } else { 0 }
+}

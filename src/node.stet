@@ -70,6 +70,10 @@ pub spec fn keeps_decisions(before: Node, after: Node) -> Bool {
 
 pub spec fn Node.awaits(self, transaction: Transaction) -> Bool { @inquiries.has(transaction) }
 
+pub spec fn Node.findings(self, transaction: Transaction) -> Evidence? {
+  @inquiries.get(transaction)?.evidence
+}
+
 pub spec fn Node.has_answer(self, transaction: Transaction, check: Message) -> Bool {
   inquiry = @inquiries.get(transaction) else return @verdicts.has(transaction)
   match check {
