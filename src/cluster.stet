@@ -58,6 +58,32 @@ pub type Cluster {
       and every id, node in @nodes { keeps_decisions((old @nodes)[id], node) }
   }
 
+  claim every method { keeps_watch(old self, self) }
+
+// Whether the node has set an alarm for the transaction, at this position in the history or later.
+pub spec fn Cluster.sets_alarm(self, start: Int, node: NodeId, transaction: Transaction) -> Bool {
+  any position, action in @history {
+    position >= start
+      and action.node == node
+      and action.transaction == transaction
+      and action.effect is :set_alarm(_)
+  }
+}
+
+// Whether no node has lost sight of stock that it holds, or begun to wait without an alarm.
+spec fn keeps_watch(before: Cluster, after: Cluster) -> Bool {
+  before.history.size <= after.history.size
+    and before.nodes.size == after.nodes.size
+    and every id, node in after.nodes {
+      every transaction: Transaction {
+        (node.is_watchful(transaction) or not before.nodes[id].is_watchful(transaction))
+          and (not node.awaits(transaction)
+            or before.nodes[id].awaits(transaction)
+            or after.sets_alarm(before.history.size, id, transaction))
+      }
+    }
+}
+
 spec fn Action.verdict(self) -> Verdict? {
   match @effect {
     :decide(verdict) | :tell_customer(verdict) | :send(_, :verdict(verdict)) => verdict
@@ -133,13 +159,26 @@ pub fn Cluster.suspect(edit self, node: NodeId, transaction: Transaction) {
     }
   }
 
+  claim if @nodes[node].awaits(transaction) { @sets_alarm(old @history.size, node, transaction) }
+
   @step(node, transaction, :suspicion)
 }
 
 // Crashes a node and starts it again. While it's down, the driver just gives it nothing to do.
 pub fn Cluster.restart(edit self, node: NodeId) {
+  claim every transaction: Transaction {
+    if @nodes[node].awaits(transaction) { @sets_alarm(old @history.size, node, transaction) }
+  }
+
   @nodes[node].crash()
-  for transaction in @nodes[node].unsettled.keys() { @step(node, transaction, :resumption) }
+  unsettled = @nodes[node].unsettled.keys()
+  for done, transaction in unsettled {
+    invariant every other: Transaction {
+      @nodes[node].is_watchful(other) or unsettled[done..].has(other)
+    }
+
+    @step(node, transaction, :resumption)
+  }
 }
 
 fn Cluster.step(edit self, node: NodeId, transaction: Transaction, input: Input) {
@@ -273,5 +312,22 @@ pub proof fn settled_lots_are_right(cluster: Cluster, transaction: Transaction, 
       prove record is :staged(listing) and listing.stands_for(sent)
       prove verdict.committed_write(lot) == last_write_to(sent, lot)
     }
+  }
+}
+
+// A lot that's watchful, and waits for nothing, holds just what it owes.
+pub proof fn idle_lots_are_right(cluster: Cluster, transaction: Transaction, lot: NodeId) {
+  require lot < cluster.nodes.size
+  require cluster.nodes[lot].is_watchful(transaction), not cluster.nodes[lot].awaits(transaction)
+
+  claim cluster.nodes[lot].lot.held(transaction) == cluster.owed(transaction, lot)
+
+  settled_lots_are_right(cluster, transaction, lot)
+  if is_all_stored(cluster.nodes, transaction)
+      and cluster.orders.get(transaction) is some(sent)
+      and last_write_to(sent, lot) is some(write) {
+    prove write.lot == lot
+    prove staged_listing(cluster.nodes, transaction) is some(listing) and listing.writes.has(write)
+    commits_keep_their_stock(cluster, transaction, write)
   }
 }

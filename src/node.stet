@@ -70,6 +70,12 @@ pub spec fn keeps_decisions(before: Node, after: Node) -> Bool {
 
 pub spec fn Node.awaits(self, transaction: Transaction) -> Bool { @inquiries.has(transaction) }
 
+// Whether the node awaits a verdict, if it holds stock for want of one. A crash breaks this until
+// the node has resumed.
+pub spec fn Node.is_watchful(self, transaction: Transaction) -> Bool {
+  @lot.held(transaction) == 0 or @verdicts.has(transaction) or @awaits(transaction)
+}
+
 pub spec fn Node.findings(self, transaction: Transaction) -> Evidence? {
   @inquiries.get(transaction)?.evidence
 }
@@ -183,6 +189,21 @@ pub fn Node.step(edit self, transaction: Transaction, input: Input) -> List<Effe
 
   claim every other: Transaction { keeps_answers(old self, self, other) }
   claim @is_prompt() or not (old self).is_prompt()
+
+  // **Nothing is overlooked.** A node that holds stock awaits the verdict, and it sets an alarm
+  // when it starts to wait, and again each time that it rings.
+  claim every other: Transaction {
+    if (old self).is_watchful(other) or (other == transaction and input is :resumption) {
+      @is_watchful(other)
+    }
+  }
+
+  claim every other: Transaction {
+    if @awaits(other)
+        and (not (old self).awaits(other) or (other == transaction and input is :suspicion)) {
+      other == transaction and any effect in result { effect is :set_alarm(_) }
+    }
+  }
 
   match input {
     :order(sent) => @coordinate(transaction, sent)

@@ -1,7 +1,7 @@
 // Plays a scenario on a cluster. This only chooses what happens when, so it can't break a rule that
 // the cluster keeps.
 import random
-import ./cluster { Cluster }
+import ./cluster { Cluster, idle_lots_are_right }
 import ./evidence { Finding }
 import ./packet_names { PacketName }
 import ./scenario { Act, Millis, Mishap, Network, Scenario, Target }
@@ -60,10 +60,39 @@ pub spec fn has_only_orders_of(cluster: Cluster, scenario: Scenario) -> Bool {
   }
 }
 
+spec fn is_booked(agenda: [Appointment], serial: Size?, task: Task) -> Bool {
+  any appointment in agenda { serial == appointment.serial and appointment.task == task }
+}
+
+// Whether the agenda will bring each node back to all that it's waiting for: by a restart if it's
+// down, or else by an alarm. The history from `first_new` on has yet to be carried out.
+spec fn Simulation.is_on_watch(self, agenda: [Appointment], first_new: Int) -> Bool {
+  @hosts.size == @cluster.nodes.size and every id, node in @cluster.nodes {
+    (every transaction: Transaction { node.is_watchful(transaction) })
+      and if @hosts[id].restart_serial is not none {
+        is_booked(agenda, @hosts[id].restart_serial, :restart(id))
+      } else {
+        every transaction: Transaction {
+          not node.awaits(transaction)
+            or is_booked(agenda, @hosts[id].alarm_serials.get(transaction), :alarm(id, transaction))
+            or @cluster.sets_alarm(first_new, id, transaction)
+        }
+      }
+  }
+}
+
 // Runs until nothing is left to happen, which is when every node has settled all that it stored.
 pub fn run(scenario: Scenario) -> Run {
   proved require scenario.is_numbered()
   claim has_only_orders_of(result.cluster, scenario)
+
+  // **No stock stays held.** When a run ends, each lot holds what the customer last asked of it for
+  // a committed order, and nothing for any other.
+  claim every lot, node in result.cluster.nodes {
+    every transaction: Transaction {
+      node.lot.held(transaction) == result.cluster.owed(transaction, lot)
+    }
+  }
 
   var simulation = Simulation {
     scenario,
@@ -79,7 +108,19 @@ pub fn run(scenario: Scenario) -> Run {
 
   for cue in scenario.cues { _ = simulation.schedule(cue.time, :cue(cue.act)) }
 
-  while simulation.agenda.pop(is_before) is some(appointment) { simulation.keep(appointment) }
+  while simulation.agenda.pop(is_before) is some(appointment) {
+    invariant simulation.is_on_watch(simulation.agenda.items(), simulation.cluster.history.size)
+
+    simulation.keep(appointment)
+  }
+
+  prove every lot, node in simulation.cluster.nodes {
+    every transaction: Transaction {
+      node.lot.held(transaction) == simulation.cluster.owed(transaction, lot)
+    }
+  } by {
+    idle_lots_are_right(simulation.cluster, transaction, lot)
+  }
 
   unused_faults = simulation.waiting_faults.filter_map((target, mishaps) => {
     if mishaps.is_empty() { none } else { target }
@@ -94,6 +135,9 @@ fn is_before(a: Appointment, b: Appointment) -> Bool {
 }
 
 fn Simulation.schedule(edit self, wait: Int, task: Task) -> Size {
+  claim is_booked(@agenda.items(), result, task)
+  claim every appointment in (old @agenda).items() { @agenda.items().has(appointment) }
+
   serial = @next_serial
   @next_serial += 1
   @agenda.push(Appointment { time: @now + wait, serial, task }, is_before)
@@ -105,6 +149,9 @@ fn Simulation.note(edit self, event: Event) { @timeline.push(Entry { time: @now,
 fn Simulation.is_down(self, node: NodeId) -> Bool { @hosts[node].restart_serial is not none }
 
 fn Simulation.keep(edit self, appointment: Appointment) {
+  proved require @is_on_watch(@agenda.items() + [appointment], @cluster.history.size)
+  claim @is_on_watch(@agenda.items(), @cluster.history.size)
+
   @now = appointment.time
   first_new = @cluster.history.size
   match appointment.task {
@@ -121,7 +168,11 @@ fn Simulation.keep(edit self, appointment: Appointment) {
     }
   }
 
-  for position in first_new..@cluster.history.size { @carry_out(position) }
+  for position in first_new..@cluster.history.size {
+    invariant @is_on_watch(@agenda.items(), position)
+
+    @carry_out(position)
+  }
 }
 
 fn Simulation.place(edit self, number: Size) {
@@ -189,6 +240,9 @@ fn Simulation.deliver(edit self, position: Size) {
 }
 
 fn Simulation.carry_out(edit self, position: Size) {
+  proved require @is_on_watch(@agenda.items(), position)
+  claim @is_on_watch(@agenda.items(), position + 1)
+
   node = @cluster.history[position].node
   transaction = @cluster.history[position].transaction
   match @cluster.history[position].effect {
