@@ -32,6 +32,19 @@ test "a trace shows each packet" with scenarios {
   })
 }
 
+test "a repeated packet is announced, and then arrives twice" with scenarios {
+  with_tool(() => {
+    input =
+      "lot aspirin 1\nnode web\nat 0 order rx1 via web aspirin 1\nrepeat rx1 w1 to aspirin after 7"
+    lines = run_command("run - --trace", input: input).stdout.lines().map(line => "{line.trim()}")
+    expect lines.filter(line => line.contains("rx1 w1 from")) == [
+      "0 ms  rx1 w1 from web to aspirin will arrive again 7 ms later",
+      "10 ms  rx1 w1 from web to aspirin arrives",
+      "17 ms  rx1 w1 from web to aspirin arrives",
+    ]
+  })
+}
+
 test "a random scenario can be saved, and plays the same again" with scenarios {
   with_tool(() => {
     saved = run_command("random --seed 5 --orders 3 --lots 7 --scenario").stdout

@@ -123,3 +123,41 @@ test "an order is settled in the end, even if most packets are lost" (seed: u32)
   [(_, outcome)] = played.answers() else panic("the customer is told once")
   expect played.reserved() == if outcome is :committed { [2, 3] } else { [0, 0] }
 }
+
+// When insulin got rx1's write.
+fn Run.write_arrivals(self) -> List<Int> {
+  @times_of(event => {
+    event is :delivered(position) and @cluster.history[position].effect is :send(1, :write(_))
+  })
+}
+
+test "a packet arrives just when its fault says" {
+  expect run_shop("").write_arrivals() == [10]
+  expect run_shop("lose rx1 w2 to insulin").write_arrivals() == []
+  expect run_shop("delay rx1 w2 to insulin by 7").write_arrivals() == [17]
+  expect run_shop("repeat rx1 w2 to insulin after 7").write_arrivals() == [10, 17]
+}
+
+test "the faults for one packet happen in the order that they're written" {
+  played = run_shop("delay rx1 w2 to insulin by 7\nlose rx1 w2 to insulin")
+  expect played.write_arrivals() == [17] and played.unused_faults.size == 1
+}
+
+// What becomes of that write under each of many seeds.
+fn arrivals_by_seed(lines: Str) -> List<List<Int>> {
+  List.filled_by(300, seed => run_shop("seed {seed}\n{lines}").write_arrivals())
+}
+
+test "chance covers each range of times, and no more" {
+  expect Set.of(arrivals_by_seed("latency 3 to 5").map(times => times[0])) == Set.of([3, 4, 5])
+  expect Set.of(arrivals_by_seed("delay 100% by 2").map(times => times[0])) == Set.of([10, 11, 12])
+  expect Set.of(arrivals_by_seed("repeat 100% after 1").map(times => times[1])) == Set.of([10, 11])
+}
+
+// The seeds are fixed. Each range is three standard deviations either side of what's expected.
+test "a packet is lost, or else delayed, or else repeated, about as often as it's meant to be" {
+  fates = arrivals_by_seed("lose 50%\ndelay 50% by 1000000\nrepeat 50% after 5")
+  expect 124 <= fates.count(times => times.is_empty()) <= 176
+  expect 53 <= fates.count(times => times is [time] and time > 10) <= 97
+  expect 21 <= fates.count(times => times is [10, _]) <= 54
+}
