@@ -10,6 +10,8 @@ const order_spacing = 150
 // The last order's time, and a crash soon after it, have to fit in a scenario's times.
 pub type OrderCount = u32 where it <= 25_000_000, "a scenario has time for at most 25000000"
 
+expect OrderCount.of(25_000_000) is not none and OrderCount.of(25_000_001) is none
+
 pub fn generate(seed: u64, order_count: OrderCount, lot_count: LotCount) -> Text {
   var rng = random.new(seed), text = "seed {seed}\n"
   text.add("latency 5 to 20\nlose 4%\ndelay 8% by 1000\nrepeat 4% after 1000\n\n")

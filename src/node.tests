@@ -48,6 +48,7 @@ test "a recovery reads the record, checks each write, and repeats only what's un
   expect node.step(order, :suspicion) == [:send(1, :check_record), :set_alarm(100ms)]
   expect node.hear(:record(:staged(listing())))
     == [:send(1, :check_write(to_one)), :send(2, :check_write(to_two))]
+  expect node.hear(:record(:staged(listing()))) == []
   expect node.hear(:write(to_one, :stored)) == []
   expect node.step(order, :suspicion) == [:send(2, :check_write(to_two)), :set_alarm(200ms)]
   expect node.hear(:write(to_two, :stored)).first() == :decide(commit())

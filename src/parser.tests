@@ -49,6 +49,12 @@ test "a scenario with every statement" {
   }
 }
 
+test "of two lines about the same part of the network, the later counts" {
+  earlier = "seed 2\nlatency 1 to 2\nlose 3%\ndelay 4% by 5\nrepeat 6% after 7\n"
+  later = "seed 3\nlatency 8\nlose 9%\ndelay 10% by 11\nrepeat 12% after 13\n"
+  expect parse(earlier + later).network == parse(later).network
+}
+
 // What's wrong with a line that's added to the shop.
 fn problem_with(line: Str) -> Text {
   _ = parse(shop + line) catch bad {
@@ -60,23 +66,24 @@ fn problem_with(line: Str) -> Text {
 }
 
 test problem_with {
-  "latency 0"                        => "nothing"
-  "lot gauze"                        => "expected `lot NAME STOCK`"
-  "lot gauze -1"                     => "a stock is a whole number from 0 to 4294967295, not `-1`"
-  "lot gauze 4294967296"             => "a stock is a whole number from 0 to 4294967295, not `4294967296`"
-  "lot web 1"                        => "there's already a node named `web`"
-  "node a\u{1b}b"                    => "a name can't have control characters"
-  "at 1 order rx1 via web aspirin 1" => "there's already an order named `rx1`"
-  "at 1 order rx2 via web web 1"     => "`web` isn't a lot"
-  "at 1 order rx2 via web aspirin 0" => "a quantity is a whole number from 1 to 4294967295, not `0`"
-  "at 1 crash app for 5"             => "no earlier line has a lot or node named `app`"
-  "at 1 recover rx2 via web"         => "no earlier line has an order named `rx2`"
-  "latency 9 to 3"                   => "the longest latency is a whole number from 9 to 4294967295, not `3`"
-  "lose rx1 w2 to aspirin"           => "rx1 has no packet `w2`, only record, check-record, answer-record, verdict, w1, check-w1, answer-w1"
-  "lose 100%"                        => "this percentage is a whole number from 0 to 99, not `100`"
-  "delay 101% by 5"                  => "this percentage is a whole number from 0 to 100, not `101`"
-  "repeat 5 after 5"                 => "expected a chance such as 5%, not `5`"
-  "seed x"                           => "a seed is a whole number from 0 to 18446744073709551615, not `x`"
+  "latency 0"                           => "nothing"
+  "lot gauze"                           => "expected `lot NAME STOCK`"
+  "lot gauze -1"                        => "a stock is a whole number from 0 to 4294967295, not `-1`"
+  "lot gauze 4294967296"                => "a stock is a whole number from 0 to 4294967295, not `4294967296`"
+  "lot web 1"                           => "there's already a node named `web`"
+  "node a\u{1b}b"                       => "a name can't have control characters"
+  "at 1 order \u{1b} via web aspirin 1" => "a name can't have control characters"
+  "at 1 order rx1 via web aspirin 1"    => "there's already an order named `rx1`"
+  "at 1 order rx2 via web web 1"        => "`web` isn't a lot"
+  "at 1 order rx2 via web aspirin 0"    => "a quantity is a whole number from 1 to 4294967295, not `0`"
+  "at 1 crash app for 5"                => "no earlier line has a lot or node named `app`"
+  "at 1 recover rx2 via web"            => "no earlier line has an order named `rx2`"
+  "latency 9 to 3"                      => "the longest latency is a whole number from 9 to 4294967295, not `3`"
+  "lose rx1 w2 to aspirin"              => "rx1 has no packet `w2`, only record, check-record, answer-record, verdict, w1, check-w1, answer-w1"
+  "lose 100%"                           => "this percentage is a whole number from 0 to 99, not `100`"
+  "delay 101% by 5"                     => "this percentage is a whole number from 0 to 100, not `101`"
+  "repeat 5 after 5"                    => "expected a chance such as 5%, not `5`"
+  "seed x"                              => "a seed is a whole number from 0 to 18446744073709551615, not `x`"
 }
 
 test "an order needs whole pairs, and at least one" {

@@ -26,6 +26,7 @@ type Audit {
   lines: Deque<Text> = Deque(),  // What's left to read, with one space between words.
   stocks: Map<Text, Int> = Map(),
   baskets: Map<Text, Basket> = Map(),
+  requests: Set<Text> = Set(),  // The time, order and node of each line that orders or recovers.
   down: Set<Text> = Set(),
   now: Int = 0,
 }
@@ -88,13 +89,16 @@ fn Basket.decide(edit self, name: Str, is_check: Bool, unreserved: Int) {
 
 fn Audit.read_scenario(edit self, words: [Str]) {
   if words is ["lot", lot, stock] { @stocks[lot] = number_in(stock) }
-  ["at", time, "order", order, "via", coordinator, ..] = words else return
+  ["at", time, verb, order, "via", node, ..] = words else return
+  @requests.add("{time} {order} {node}")
+  if verb != "order" { return }
+
   var items = List<Item>()
   for index, pair in words[6..].chunks(2) {
     items.push(Item { name: "w{index + 1}", lot: pair[0], quantity: number_in(pair[1]) })
   }
 
-  @baskets[order] = Basket { time: number_in(time), coordinator, items }
+  @baskets[order] = Basket { time: number_in(time), coordinator: node, items }
 }
 
 fn Audit.next_line(edit self) -> Text { @lines.pop_front() else panic("the report ends early") }
@@ -117,7 +121,9 @@ fn Audit.read_event(edit self, event: Str) {
       basket.is_customer_waiting = true
       @settle(order, node)
     }
-    [node, "is", "down,", "and", "does", "nothing", "about", _] => expect @down.has(node)
+    [node, "is", "down,", "and", "does", "nothing", "about", order] => {
+      expect @down.has(node) and @requests.has("{@now} {order} {node}")
+    }
     [node, "crashes"] => @crash(node)
     [node, "restarts"] => expect @down.swap_remove(node)
     [node, "starts", "a", "recovery", "of", order] => {
