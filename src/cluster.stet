@@ -268,9 +268,10 @@ pub proof fn success_reserves_the_order(cluster: Cluster, action: Action, lot: N
   if lot < cluster.nodes.size { settled_lots_are_right(cluster, action.transaction, lot) }
   if cluster.orders.get(action.transaction) is some(sent)
       and last_write_to(sent, lot) is some(write) {
-    prove write.lot == lot
     prove staged_listing(cluster.nodes, action.transaction) is some(listing)
       and listing.writes.has(write)
+
+    // The customer's last write is the listed one, so its stock is kept.
     commits_keep_their_stock(cluster, action.transaction, write)
   }
 }
@@ -303,14 +304,11 @@ pub proof fn settled_lots_are_right(cluster: Cluster, transaction: Transaction, 
     prove is_true(cluster.nodes, transaction, :record(record))
     prove every other, fate in verdict.evidence.fates {
       is_true(cluster.nodes, transaction, :write(other, fate))
-    } by {
-      prove node.cites(transaction, :write(other, fate))
     }
 
     prove (verdict.outcome is :committed) == is_all_stored(cluster.nodes, transaction)
     if verdict.outcome is :committed and cluster.orders.get(transaction) is some(sent) {
       prove record is :staged(listing) and listing.stands_for(sent)
-      prove verdict.committed_write(lot) == last_write_to(sent, lot)
     }
   }
 }
@@ -326,8 +324,9 @@ pub proof fn idle_lots_are_right(cluster: Cluster, transaction: Transaction, lot
   if is_all_stored(cluster.nodes, transaction)
       and cluster.orders.get(transaction) is some(sent)
       and last_write_to(sent, lot) is some(write) {
-    prove write.lot == lot
     prove staged_listing(cluster.nodes, transaction) is some(listing) and listing.writes.has(write)
+
+    // A lot that owes something holds something, and so can't be idle without the verdict.
     commits_keep_their_stock(cluster, transaction, write)
   }
 }

@@ -178,7 +178,6 @@ proof fn answers_are_enough(before: Cluster, after: Cluster, id: NodeId, transac
 
   spec earlier = before.nodes[id].findings(transaction)
   spec later = after.nodes[id].findings(transaction)
-  prove after.nodes[id].has_answer(transaction, :check_record)
   if earlier is some(had)
       and later is some(has)
       and had.record is some(first)
