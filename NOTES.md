@@ -14,11 +14,13 @@
 5. A lot never has more reserved than it has in stock, and what a committed order reserved stays reserved.
 6. The evidence that's printed for a verdict is true, and is enough for that verdict.
 7. Once the nodes are up and packets get through, no stock stays held for an abandoned order.
+8. If I was told that my order succeeded, the last quantity that I asked of each lot is reserved for it.
 
 ## Other rules
 - A node starts a recovery if it has no verdict after 100 ms as the coordinator, 200 ms as the record's keeper, or 400 ms as another lot. The last two start counting again after a restart.
 - A lost write isn't sent again, so it aborts its order. A recovery repeats its unanswered checks after 100 ms, and then doubles the wait, up to a minute.
 - One blocked write is enough for an abort, so the evidence may show "no answer yet" for others.
+- Beside a write that was found missing, the report names the order's latest earlier write that the lot has stored, if there is one.
 - A write that's refused for want of stock is refused for good, and aborts its order if it's listed.
 - Until a lot has the verdict, it holds the largest quantity that it has stored for the order. An earlier write that arrives after a later one was stored or blocked is refused.
 - A customer whose coordinator crashes before the verdict hears nothing, even if the order is committed.

@@ -62,20 +62,26 @@ A run is kept in memory. 100,000 random orders take about a second and 650 MB, a
 
 These hold for any number of nodes and orders, however packets are delayed, reordered, repeated or lost, and whenever nodes crash or start recoveries. The model takes it that a node handles one packet as a single step, that its disk survives a crash, and that no packet is forged or damaged.
 
-- **Success is final.** All the verdicts that nodes reach, send or tell a customer about one order are the same.
+- **Success is final.** All the verdicts that nodes reach, keep, send or tell a customer about one order are the same.
+- **Success means what the customer asked for.** If a customer is told that an order succeeded, each lot holds at least the order's last quantity for it, and just that once the lot has the verdict. A coordinator that has no verdict yet sends all of the order's writes and no others, with a record that lists just the last one to each lot.
 - **A verdict is "committed" just when the record and every write that it lists are stored,** and that's still so at every later time.
 - **What was found missing never lands,** and what was stored stays stored.
 - **No earlier write stands in.** A check answers "stored" only if that very write of that very order is stored.
 - **A lot never has more reserved than its stock,** counting all that it holds for every order. From the moment that an order is committed, each of its lots holds at least the listed quantity for it. Once a lot has the verdict, it holds exactly that, or nothing if the order is aborted.
 - **A verdict's evidence is true, and is enough for it.** Each finding in it is on the disk of the node that made it.
+- **The reason for a blocked write is true.** A missing write is set beside the latest earlier one that its lot has stored for the order, if there is one. A write that's refused for want of stock asked for more than other orders had left. Any other refusal is from a lot that has the verdict, or has dealt with a later write of the order.
+- **Stock that's held for an undecided order isn't forgotten.** In a simulation, its lot always has an alarm or a restart to come. No node sets an alarm for more than a minute.
+- **A recovery can't stall.** Suppose that a node's alarm rings twice, and each time its checks and their replies get through. Unless that node crashes meanwhile, it then has the verdict, whatever else happens. What counts as getting through is spelled out in src/progress.stet, and a test shows that it can be met.
+- **When a run ends, no stock is left held.** Each lot holds the customer's last quantity for a committed order, and nothing for any other.
+
+The proofs begin with a scenario's orders as they were read, and end with the nodes' state and what they did. They cover the calls that return, so they don't rule out a panic. A lot checks at run time that it has stored the write that a commit tells it to keep.
 
 ## What's only tested
 
-- That a verdict is reached at all, in one round trip if nothing goes wrong, and that the stock of an abandoned order is released in the end.
-- That the coordinator sends the customer's writes, with a record that lists the last one to each lot.
-- Reading scenarios, the simulation's timing, and the printed report, including the reason that's given for a blocked write. One test audits the reports of random runs against the packets that they say arrived.
-
-A lot checks at run time that it has stored the write that a commit tells it to keep.
+- That a run ends at all, which under random loss depends on chance, and that an order takes one round trip if nothing goes wrong.
+- That a customer whose coordinator stays up is told the verdict.
+- Reading scenarios, and the simulation's timing: when packets arrive and alarms ring, and how often chance strikes.
+- The printed report. One test audits the traces of random runs, line by line, against a plain model of the lots that's fed the packets that the trace says arrived.
 
 ## The code
 
@@ -86,5 +92,6 @@ A lot checks at run time that it has stored the write that a commit tells it to 
 | evidence | The commit rule: which findings add up to a verdict |
 | node | What a node does with each order, packet and alarm |
 | cluster | The nodes on a network that may do anything, and the proofs about all of them together |
+| progress | A part of cluster, with the proof that a recovery can't stall. The command doesn't run it |
 | scenario, parser, packet_names, generator | Scenarios, and reading and making them up |
-| simulation, report, main | Playing a scenario, and printing what happened |
+| simulation, report, main | Playing a scenario, with the proof that it leaves no stock held, and printing what happened |
