@@ -1,6 +1,7 @@
 // Audits printed traces. The audit knows only what a reader of the scenario and its trace would,
 // and shares no code with the nodes. From the packets that arrive, it works out what the lots do
 // and what has to be printed next. A line that it can't account for fails the test.
+import ./crowded
 import ./generator
 import ./parser
 import ./simulation
@@ -234,6 +235,7 @@ fn audited_trace(text: Str) -> Text {
   for line in trace.lines() { audit.lines.push_back(line.words().list().join(" ")) }
   loop {
     line = audit.next_line()
+    if line.starts_with("note: ") { continue }
     (time, some(event)) = line.cut_text(" ms ") else break
     expect number_in(time) >= audit.now
     audit.now = number_in(time)
@@ -263,6 +265,10 @@ test "each line of a report fits the scenario and the packets that arrived" (
   expect text.lines().count(line => line.contains(" order ")) == 12
   expect text.lines().count(line => line.starts_with("lot ")) == lots
   _ = audited_trace(text + weather.lines)
+}
+
+test "a report passes the audit when lots coordinate, and much happens at once" (seed: u64) {
+  _ = audited_trace(crowded.draw(seed))
 }
 
 test "a long day has every kind of trouble, and passes the audit" {

@@ -1,0 +1,40 @@
+// Draws the scenarios that the generator never makes. Lots coordinate orders, faults name packets,
+// and times come from so few values that many things happen in the same millisecond.
+import random
+
+const lots: List<Text> = ["aspirin", "insulin", "codeine"]
+const nodes: List<Text> = ["aspirin", "insulin", "codeine", "web"]
+const times: List<Text> = ["0", "0", "10", "20", "100", "110", "210", "410"]
+const packets: List<Text> = ["record", "w1", "check-record", "check-w1", "answer-w1", "verdict"]
+const networks: List<Text> = ["", "latency 0", "latency 100", "lose 30%", "repeat 50% after 0"]
+
+fn pick(edit rng: random.Rng, words: [Text]) -> Text { words[rng.below(words.size)] }
+
+pub fn draw(seed: u64) -> Text {
+  var rng = random.new(seed), text = "seed {seed}\n{pick(edit rng, networks)}\nnode web\n"
+  for lot in lots { text.add("lot {lot} {rng.below(12)}\n") }
+
+  for order in ["rx1", "rx2", "rx3", "rx4"] {
+    items = List.filled_by(rng.between(1, 4), _ => "{pick(edit rng, lots)} {rng.between(1, 4)}")
+    coordinator = pick(edit rng, nodes)
+    text.add("at {pick(edit rng, times)} order {order} via {coordinator} {items.join(" ")}\n")
+    for _ in 0..rng.below(6) {
+      text.add("{trouble(edit rng, order)}\n".repeat(rng.between(1, 2)))
+    }
+  }
+
+  text
+}
+
+fn trouble(edit rng: random.Rng, order: Str) -> Text {
+  node = pick(edit rng, nodes)
+  time = pick(edit rng, times)
+  target = "{order} {pick(edit rng, packets)} to {node}"
+  match rng.below(5) {
+    0 => "at {time} crash {node} for {pick(edit rng, times)}"
+    1 => "at {time} recover {order} via {node}"
+    2 => "lose {target}"
+    3 => "delay {target} by {time}"
+    else => "repeat {target} after {time}"
+  }
+}
