@@ -161,3 +161,14 @@ test "a packet is lost, or else delayed, or else repeated, about as often as it'
   expect 53 <= fates.count(times => times is [time] and time > 10) <= 97
   expect 21 <= fates.count(times => times is [10, _]) <= 54
 }
+
+test "a lot that coordinates an order has its own write before it can crash" {
+  played = run_shop("at 50 order rx2 via aspirin aspirin 1\nat 50 crash aspirin for {each(5, 0)}")
+  expect played.reserved() == [3, 3]
+  expect played.answers() == [(20, :committed), (50, :committed)]
+}
+
+test "a lot's write to itself isn't overtaken by one from the network" {
+  played = run_shop("at 10 order rx2 via insulin insulin 5")
+  expect played.answers() == [(10, :committed), (20, :aborted)] and played.reserved() == [0, 5]
+}
