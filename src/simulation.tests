@@ -1,3 +1,4 @@
+import ./crowded
 import ./evidence { Outcome }
 import ./parser
 
@@ -171,4 +172,24 @@ test "a lot that coordinates an order has its own write before it can crash" {
 test "a lot's write to itself isn't overtaken by one from the network" {
   played = run_shop("at 10 order rx2 via insulin insulin 5")
   expect played.answers() == [(10, :committed), (20, :aborted)] and played.reserved() == [0, 5]
+}
+
+test "what a node sends to itself arrives just once, before anything else is done" (seed: u64) {
+  played = run(parser.parse(crowded.draw(seed)))
+  history = played.cluster.history
+  for position, sending in history {
+    :send(to, message) = sending.effect else continue
+    if to != sending.node { continue }
+    expect played.times_of(event => event == :delivered(position)).size == 1
+    if message is :answer(_) | :verdict(_) { continue }
+
+    // Any other packet gets a reply, which shows when it arrived.
+    later = history[position..]
+    reply = later.find_where(action => {
+      action.node == to and action.effect is :send(asker, :answer(_) | :verdict(_)) and asker == to
+    })
+
+    meanwhile = later[..(reply else panic("there's no reply"))]
+    expect meanwhile.all(action => action.node == to and action.transaction == sending.transaction)
+  }
 }
