@@ -27,7 +27,7 @@
 - An order's verdict is "none" if no part of it was ever stored, and nobody recovered it. An order that's placed at a node that's down is never sent. Nor is one whose coordinator has aborted it already, by a recovery that came before the order, and its customer is told at once that it failed.
 - Every crashed node restarts, and crashes that overlap end with the later one. A run ends when nothing is left to happen, so `lose 100%` is refused.
 - Within one millisecond, restarts come first, then the scenario's `at` lines in their order, and then packets and alarms.
-- What a node sends to itself arrives at once, and no fault touches it.
+- What a node sends to itself arrives at once, before any of those, and no fault touches it.
 - A packet has at most one mishap. A fault that names it comes first, and then the chances of loss, delay and repeat, in that order. Several faults for the same packet take one sending each, and a fault that never happens gets a note in the report.
 - Of two `seed` or `latency` lines, or two chances of one kind, the later counts.
 - A scenario's times, stocks and quantities go up to 4,294,967,295, and a quantity is at least 1. So that its times fit, `random` makes at most 25,000,000 orders.

@@ -13,8 +13,8 @@
      75 ms  aspirin restarts
      75 ms  insulin restarts
     100 ms  insulin starts a recovery of rx1
-    110 ms  aspirin starts a recovery of rx1
-    130 ms  aspirin decides that rx1 is COMMITTED
+    115 ms  aspirin starts a recovery of rx1
+    135 ms  aspirin decides that rx1 is COMMITTED
                 record at aspirin: stored, and lists w1 w2
                 w1 (2 aspirin): stored
                 w2 (3 insulin): stored

@@ -11,4 +11,4 @@ at 25 crash web for 1000
 at 25 crash aspirin for 50
 at 25 crash insulin for 50
 at 100 recover rx1 via insulin
-at 110 recover rx1 via aspirin
+at 115 recover rx1 via aspirin

@@ -27,7 +27,13 @@ pub type Event =
 pub data Entry { time: Int, event: Event }
 pub data Run { cluster: Cluster, timeline: List<Entry>, unused_faults: List<Target> }
 
-type Task = restart(NodeId) | cue(Act) | arrival(position: Size) | alarm(NodeId, Transaction)
+type Task =
+  | loopback(position: Size)  // What a node sends to itself doesn't cross the network.
+  | restart(NodeId)
+  | cue(Act)
+  | arrival(position: Size)
+  | alarm(NodeId, Transaction)
+
 type Appointment { time: Int, serial: Size, task: Task }
 
 // What the simulation keeps for each node.
@@ -129,9 +135,17 @@ pub fn run(scenario: Scenario) -> Run {
   Run { cluster: take simulation.cluster, timeline: take simulation.timeline, unused_faults }
 }
 
-// Within one millisecond, restarts come first, and the rest go in the order they were scheduled.
+// Within one millisecond, tasks go by rank, and then in the order that they were scheduled.
 fn is_before(a: Appointment, b: Appointment) -> Bool {
-  (a.time, a.task is not :restart(_), a.serial) < (b.time, b.task is not :restart(_), b.serial)
+  (a.time, rank(a.task), a.serial) < (b.time, rank(b.task), b.serial)
+}
+
+fn rank(task: Task) -> Int {
+  match task {
+    :loopback(_) => 0
+    :restart(_) => 1
+    :cue(_) | :arrival(_) | :alarm(_, _) => 2
+  }
 }
 
 fn Simulation.schedule(edit self, wait: Int, task: Task) -> Size {
@@ -158,7 +172,7 @@ fn Simulation.keep(edit self, appointment: Appointment) {
     :cue(:order(order)) => @place(order)
     :cue(:crash(node, downtime)) => @crash(node, downtime)
     :cue(:recover(node, transaction)) => @suspect(node, transaction)
-    :arrival(position) => @deliver(position)
+    :loopback(position) | :arrival(position) => @deliver(position)
     // A restart or an alarm is stale if a later one has taken its place.
     :restart(node) => if @hosts[node].restart_serial == appointment.serial { @restart(node) }
     :alarm(node, transaction) => if @hosts[node].alarm_serials.get(transaction)
@@ -246,8 +260,7 @@ fn Simulation.carry_out(edit self, position: Size) {
   node = @cluster.history[position].node
   transaction = @cluster.history[position].transaction
   match @cluster.history[position].effect {
-    // What a node sends to itself doesn't cross the network.
-    :send(to, _) if to == node => _ = @schedule(0, :arrival(position))
+    :send(to, _) if to == node => _ = @schedule(0, :loopback(position))
     :send(to, message) =>
       @transmit(position, Target { transaction, name: PacketName.of(message), to })
     :set_alarm(wait) => {
