@@ -62,6 +62,16 @@ test "a fault that never happens is pointed out" with scenarios {
   })
 }
 
+test "two faults for the same packet that never happen are both pointed out" with scenarios {
+  with_tool(() => {
+    faults = "lose rx1 w1 to aspirin\n".repeat(3)
+    input = "lot aspirin 1\nnode web\nat 0 order rx1 via web aspirin 1\n{faults}"
+    printed = run_command("run -", input: input).stdout
+    expect printed.count("rx1 w1 from web to aspirin is lost") == 1
+    expect printed.count("note: a fault for rx1 w1 to aspirin found no packet") == 2
+  })
+}
+
 test "bad input prints one message, and exits with 2" with scenarios {
   with_tool(() => {
     expect run_command("run x")
