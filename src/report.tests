@@ -271,6 +271,24 @@ test "a report passes the audit when lots coordinate, and much happens at once" 
   _ = audited_trace(crowded.draw(seed))
 }
 
+// The packet that each line's fault is for, in a scenario or a report.
+fn fault_targets(text: Str) -> List<Text> {
+  text.lines().filter_map(line => match line.words().list() {
+    ["lose" | "delay" | "repeat", order, packet, "to", node, ..]
+      | [_, "ms", order, packet, "from", _, "to", node, "is", "lost"]
+      | [_, "ms", order, packet, "from", _, "to", node, "will", ..]
+      | ["note:", "a", "fault", "for", order, packet, "to", node, ..] =>
+        some("{order} {packet} {node}")
+    else => none
+  })
+}
+
+test "each fault in a scenario either happens or gets a note" (seed: u64) {
+  // A report doesn't tell a mishap that came by chance from one that was asked for.
+  text = crowded.draw(seed) + "lose 0%\nrepeat 0% after 0"
+  expect fault_targets(audited_trace(text)).sorted() == fault_targets(text).sorted()
+}
+
 test "a long day has every kind of trouble, and passes the audit" {
   trace = audited_trace(generator.generate(1, 300, 3))
   for phrase in [
