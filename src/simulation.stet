@@ -128,9 +128,8 @@ pub fn run(scenario: Scenario) -> Run {
     idle_lots_are_right(simulation.cluster, transaction, lot)
   }
 
-  unused_faults = simulation.waiting_faults.filter_map((target, mishaps) => {
-    if mishaps.is_empty() { none } else { target }
-  })
+  var unused_faults = List<Target>()
+  for target, mishaps in simulation.waiting_faults { unused_faults.grow_by(mishaps.size, target) }
 
   Run { cluster: take simulation.cluster, timeline: take simulation.timeline, unused_faults }
 }
