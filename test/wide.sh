@@ -17,11 +17,19 @@ cost() {
 }
 
 compare() {
-  narrow=$(cost 100 70 "$1")
-  wide=$(cost 1 1000 "$1")
+  narrow=$(cost 100 70 "$1") && wide=$(cost 1 1000 "$1") || return 1
   echo "$1: $narrow s a line for narrow orders, and $wide s for a wide one"
   awk -v narrow="$narrow" -v wide="$wide" 'BEGIN { exit !(wide < 2 * narrow) }'
 }
 
-# Every lot starts a recovery, and checks every other.
-compare 'at 5 crash lot1 for 1000'
+# In each of these, every lot starts a recovery and checks every other. They end in an abort, in a
+# commit that waits for the record, and in a commit that waits for a write, with repeats.
+failed=0
+for trouble in \
+  'at 5 crash lot1 for 1000' \
+  'at 5 crash web for 1000\nat 15 crash lot0 for 300' \
+  'at 5 crash web for 1000\nat 15 crash lot69 for 1000\nrepeat 10% after 5'
+do
+  compare "$trouble" || failed=1
+done
+exit "$failed"
