@@ -44,6 +44,18 @@ pub fn Evidence.listed(self) -> List<Write> {
 // The listed writes that nothing has been heard of.
 pub fn Evidence.unanswered(self) -> List<Write> { @listed().filter(write => not @fates.has(write)) }
 
+// Whether there are fewer answers than listed writes, which can be seen without looking at them.
+pub fn Evidence.has_too_few_answers(self) -> Bool {
+  claim if result { not @shows(:committed) }
+
+  some(:staged(listing)) = @record else return false
+  prove if @shows(:committed) { listing.writes.size <= @fates.size } by {
+    pigeonhole(listing.writes, write => write, @fates.keys())
+  }
+
+  @fates.size < listing.writes.size
+}
+
 // A verdict goes to every listed lot, so its copies share their evidence.
 pub type Verdict { pub readonly outcome: Outcome, pub readonly evidence: Frozen<Evidence> }
   // **Enough evidence.** There's no way to make a verdict without it.

@@ -285,6 +285,9 @@ fn Node.learn(edit self, transaction: Transaction, finding: Finding) -> List<Eff
   edit inquiry = @inquiries.get(transaction) else return []
   is_first_record = finding is :record(_) and inquiry.evidence.record is none
   inquiry.evidence.add(finding)
+
+  // Every lot may be getting an answer from every other, so most mustn't cost a look at each write.
+  if finding is :write(_, :stored) and inquiry.evidence.has_too_few_answers() { return [] }
   if Verdict.of(inquiry.evidence) is some(verdict) { return @announce(transaction, verdict) }
 
   if inquiry.is_recovering and is_first_record { checks(transaction, inquiry.evidence) } else { [] }

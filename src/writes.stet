@@ -22,9 +22,7 @@ pub type Reason =
 
 // The writes that a staging record lists.
 pub type Listing { pub readonly writes: List<Write> }
-  claim every a in @writes {
-    every b in @writes { a.lot != b.lot or a == b }
-  }
+  claim @writes.all_distinct(write => write.lot)
 
 spec fn is_last_for_its_lot(sent: [Write], at: Int) -> Bool {
   0 <= at < sent.size and every later in at + 1..sent.size { sent[later].lot != sent[at].lot }
