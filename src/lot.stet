@@ -49,6 +49,16 @@ pub spec fn keeps_fates(before: Lot, after: Lot) -> Bool {
   }
 }
 
+// Whether no write but this one has been given a fate.
+spec fn decides_only(before: Lot, after: Lot, transaction: Transaction, write: Write?) -> Bool {
+  every owner: Transaction {
+    every other: Write {
+      (owner == transaction and write == other)
+        or after.fate(owner, other) == before.fate(owner, other)
+    }
+  }
+}
+
 pub fn Lot.new(stock: Quantity) -> Lot { Lot { stock } }
 
 // Returns none if the write has neither arrived nor been asked about.
@@ -67,6 +77,7 @@ pub fn Lot.is_settled(self, transaction: Transaction) -> Bool {
 // Stores a write that has just arrived, unless something rules it out. A repeat changes nothing.
 pub fn Lot.store(edit self, transaction: Transaction, write: Write) -> Fate {
   claim @fate(transaction, write) == result
+  claim decides_only(old self, self, transaction, write)
 
   // The first that a lot hears of a transaction is refused only for want of stock.
   claim if not (old @accounts).has(transaction) {
@@ -106,6 +117,7 @@ fn Account.fate_on_arrival(self, write: Write, free: Quantity) -> Fate {
 // Answers a recovery. Looking and blocking are one step, so the write can't slip in between them.
 pub fn Lot.check(edit self, transaction: Transaction, write: Write) -> Fate {
   claim @fate(transaction, write) == result
+  claim decides_only(old self, self, transaction, write)
 
   // **No stand-ins.** Only this very write counts, whatever else the lot has stored.
   claim (result is :stored) == ((old self).fate(transaction, write) == :stored)
@@ -131,6 +143,7 @@ fn Account.stored_before(self, write: Write) -> Write? {
 // releases the rest. Only the first call for a transaction counts.
 pub fn Lot.settle(edit self, transaction: Transaction, committed: Write?) {
   require committed is not some(write) or @fate(transaction, write) == :stored
+  claim decides_only(old self, self, transaction, none)
 
   edit account = @accounts.get_or_insert(transaction, Account {})
   if account.is_settled { return }

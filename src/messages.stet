@@ -35,6 +35,17 @@ pub spec fn Input.cites(self, finding: Finding) -> Bool {
   self is :packet(_, message) and message.cites(finding)
 }
 
+// Whether a node may decide this, if it hadn't before, on getting this input.
+pub spec fn Input.can_cause(self, finding: Finding) -> Bool {
+  :packet(_, message) = self else return false
+  match finding {
+    :record(:staged(listing)) => message == :stage(listing)
+    :record(:blocked) => message is :check_record
+    :write(write, :blocked(:missing(_))) => message == :check_write(write)
+    :write(write, :stored | :blocked(_)) => message == :write(write)
+  }
+}
+
 pub spec fn Effect.cites(self, finding: Finding) -> Bool {
   match self {
     :send(_, message) => message.cites(finding)

@@ -160,10 +160,19 @@ pub fn Node.step(edit self, transaction: Transaction, input: Input) -> List<Effe
     }
   }
 
-  // A keeper stages only the listing that it was sent.
+  // **Only its own packet stores a record or a write, and only a check finds one missing.** So a
+  // recovery can't fill a gap, and nothing is refused as missing when it's there.
   claim every other, record in @records {
-    if record is :staged(listing) and (old @records).get(other) != record {
-      other == transaction and input is :packet(_, :stage(arrived)) and arrived == listing
+    if (old @records).get(other) != record {
+      other == transaction and input.can_cause(:record(record))
+    }
+  }
+
+  claim every other: Transaction {
+    every write: Write {
+      if (old @lot).fate(other, write) is none and @lot.fate(other, write) is some(fate) {
+        other == transaction and input.can_cause(:write(write, fate))
+      }
     }
   }
 
