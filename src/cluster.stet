@@ -59,6 +59,9 @@ pub type Cluster {
   }
 
   claim every method { keeps_watch(old self, self) }
+  claim every method {
+    every id, node in @nodes { node.lot.stock == (old @nodes)[id].lot.stock }
+  }
 
 // Whether the node has set an alarm for the transaction, at this position in the history or later.
 pub spec fn Cluster.sets_alarm(self, start: Int, node: NodeId, transaction: Transaction) -> Bool {

@@ -122,6 +122,7 @@ pub fn Node.new(id: NodeId, stock: Quantity) -> Node { Node { id, lot: Lot.new(s
 pub fn Node.step(edit self, transaction: Transaction, input: Input) -> List<Effect> {
   proved require input is not :packet(_, message) or message.is_for(transaction, @id)
   claim keeps_decisions(old self, self)
+  claim @lot.stock == old @lot.stock
   claim every effect in result { effect.is_well_addressed(transaction) }
 
   // **No long silence.** These limits are NOTES.md's, so they don't follow the constants above.

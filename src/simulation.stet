@@ -56,6 +56,14 @@ type Simulation {
   committed: Set<Transaction> = Set(),
 }
   claim @scenario.is_numbered() and has_only_orders_of(@cluster, @scenario)
+  claim has_stock_of(@cluster, @scenario)
+
+// **No overselling,** by the stock that the scenario gives, and not just the lot's own idea of it.
+pub spec fn has_stock_of(cluster: Cluster, scenario: Scenario) -> Bool {
+  cluster.nodes.size == scenario.nodes.size and every id, node in cluster.nodes {
+    node.lot.stock == (scenario.nodes[id].stock else 0) and node.lot.reserved <= node.lot.stock
+  }
+}
 
 // Whether every order that the cluster was given is one of the scenario's, unchanged.
 pub spec fn has_only_orders_of(cluster: Cluster, scenario: Scenario) -> Bool {
@@ -90,7 +98,7 @@ spec fn Simulation.is_on_watch(self, agenda: [Appointment], first_new: Int) -> B
 // Runs until nothing is left to happen, which is when every node has settled all that it stored.
 pub fn run(scenario: Scenario) -> Run {
   proved require scenario.is_numbered()
-  claim has_only_orders_of(result.cluster, scenario)
+  claim has_only_orders_of(result.cluster, scenario) and has_stock_of(result.cluster, scenario)
 
   // **No stock stays held.** When a run ends, each lot holds what the customer last asked of it for
   // a committed order, and nothing for any other.
