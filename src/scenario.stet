@@ -12,9 +12,13 @@ pub data Scenario {
   network: Network = Network {},
 }
 
-// Each order's transaction has its position as its number, so no two orders share one.
+// Each order's transaction has its position as its number, so no two orders share one. Its writes
+// count up from 1, or a lot couldn't tell the listed one from an earlier one of the same quantity.
 pub spec fn Scenario.is_numbered(self) -> Bool {
-  every number, order in @orders { order.transaction.number == number }
+  every number, order in @orders {
+    order.transaction.number == number
+      and every at, write in order.writes { write.sequence == at + 1 }
+  }
 }
 
 // One that has no stock keeps no lot, and only coordinates and recovers.
