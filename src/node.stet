@@ -70,6 +70,10 @@ pub spec fn keeps_decisions(before: Node, after: Node) -> Bool {
 
 pub spec fn Node.awaits(self, transaction: Transaction) -> Bool { @inquiries.has(transaction) }
 
+pub spec fn Node.has_customer(self, transaction: Transaction) -> Bool {
+  @inquiries.get(transaction) is some(inquiry) and inquiry.is_customer_waiting
+}
+
 // Whether the node awaits a verdict, if it holds stock for want of one. A crash breaks this until
 // the node has resumed.
 pub spec fn Node.is_watchful(self, transaction: Transaction) -> Bool {
@@ -212,6 +216,14 @@ pub fn Node.step(edit self, transaction: Transaction, input: Input) -> List<Effe
     if @awaits(other)
         and (not (old self).awaits(other) or (other == transaction and input is :suspicion)) {
       other == transaction and any effect in result { effect is :set_alarm(_) }
+    }
+  }
+
+  // **No customer is dropped.** One who has ordered is kept in mind until they're told the verdict.
+  claim every other: Transaction {
+    if (old self).has_customer(other) or (other == transaction and input is :order(_)) {
+      @has_customer(other)
+        or (other == transaction and any effect in result { effect is :tell_customer(_) })
     }
   }
 

@@ -108,6 +108,11 @@ pub fn run(scenario: Scenario) -> Run {
     }
   }
 
+  // No customer is still waiting either.
+  claim every node in result.cluster.nodes {
+    every transaction: Transaction { not node.has_customer(transaction) }
+  }
+
   var simulation = Simulation {
     scenario,
     cluster: Cluster.new(scenario.nodes.map(node => node.stock else 0)),
