@@ -121,6 +121,11 @@ pub spec fn Node.needs(self, transaction: Transaction, check: Message) -> Bool {
   }
 }
 
+// Whether the first effect tells the asker what that check would.
+spec fn begins_with_reply(effects: [Effect], asker: NodeId, check: Message) -> Bool {
+  effects.first() is some(:send(to, reply)) and to == asker and reply.answers(check)
+}
+
 pub fn Node.new(id: NodeId, stock: Quantity) -> Node { Node { id, lot: Lot.new(stock) } }
 
 pub fn Node.step(edit self, transaction: Transaction, input: Input) -> List<Effect> {
@@ -181,6 +186,16 @@ pub fn Node.step(edit self, transaction: Transaction, input: Input) -> List<Effe
     }
   }
 
+  // **No record or write is ignored.** One that arrives has a fate from then on, and gets a reply.
+  claim if input is :packet(from, :stage(_)) {
+    @records.has(transaction) and begins_with_reply(result, from, :check_record)
+  }
+
+  claim if input is :packet(from, :write(write)) {
+    @lot.fate(transaction, write) is not none
+      and begins_with_reply(result, from, :check_write(write))
+  }
+
   // **No stalling.** A recovery asks all that it needs to, each check is answered at once, the
   // answers are kept, and enough of them make a verdict.
   claim if input is :suspicion {
@@ -194,7 +209,7 @@ pub fn Node.step(edit self, transaction: Transaction, input: Input) -> List<Effe
   }
 
   claim if input is :packet(from, check) and check.is_check() {
-    result.first() is some(:send(to, reply)) and to == from and reply.answers(check)
+    begins_with_reply(result, from, check)
   }
 
   claim if input is :packet(_, reply) and (old self).awaits(transaction) {
