@@ -142,6 +142,8 @@ fn Account.stored_before(self, write: Write) -> Write? {
 // Applies a verdict. The lot goes on holding the committed write's quantity, if there's one, and
 // releases the rest. Only the first call for a transaction counts.
 pub fn Lot.settle(edit self, transaction: Transaction, committed: Write?) {
+  // A commit never asks a lot to keep a write that it doesn't have.
+  proved require committed is not some(write) or @fate(transaction, write) == :stored
   require committed is not some(write) or @fate(transaction, write) == :stored
   claim decides_only(old self, self, transaction, none)
 

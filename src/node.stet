@@ -60,6 +60,21 @@ pub spec fn Node.cites(self, transaction: Transaction, finding: Finding) -> Bool
     or (@verdicts.get(transaction) is some(verdict) and verdict.evidence.cites(finding))
 }
 
+// Whether the node's lot has stored each write that the input, or the node's evidence, says it has.
+spec fn Node.is_rightly_quoted(self, transaction: Transaction, input: Input) -> Bool {
+  every write: Write {
+    if write.lot == @id
+        and (input.cites(:write(write, :stored)) or @cites(transaction, :write(write, :stored))) {
+      @lot.fate(transaction, write) == :stored
+    }
+  }
+}
+
+// Whether the node's lot has stored the write that the verdict tells it to keep, if there's one.
+spec fn Node.can_keep(self, transaction: Transaction, verdict: Verdict) -> Bool {
+  verdict.committed_write(@id) is not some(write) or @lot.fate(transaction, write) == :stored
+}
+
 pub spec fn keeps_decisions(before: Node, after: Node) -> Bool {
   after.id == before.id and every transaction: Transaction {
     every finding: Finding {
@@ -130,6 +145,7 @@ pub fn Node.new(id: NodeId, stock: Quantity) -> Node { Node { id, lot: Lot.new(s
 
 pub fn Node.step(edit self, transaction: Transaction, input: Input) -> List<Effect> {
   proved require input is not :packet(_, message) or message.is_for(transaction, @id)
+  proved require @is_rightly_quoted(transaction, input)
   claim keeps_decisions(old self, self)
   claim @lot.stock == old @lot.stock
   claim every effect in result { effect.is_well_addressed(transaction) }
@@ -274,6 +290,8 @@ fn Node.receive(
   from: NodeId,
   message: Message,
 ) -> List<Effect> {
+  proved require @is_rightly_quoted(transaction, :packet(from, message))
+
   finding: Finding = match message {
     :stage(listing) => :record(@records.get_or_insert(transaction, :staged(listing)))
     :check_record => :record(@records.get_or_insert(transaction, :blocked))
@@ -319,6 +337,8 @@ fn checks(transaction: Transaction, evidence: Evidence) -> List<Effect> {
 }
 
 fn Node.learn(edit self, transaction: Transaction, finding: Finding) -> List<Effect> {
+  proved require @is_rightly_quoted(transaction, :packet(@id, :answer(finding)))
+
   edit inquiry = @inquiries.get(transaction) else return []
   is_first_record = finding is :record(_) and inquiry.evidence.record is none
   inquiry.evidence.add(finding)
@@ -332,6 +352,8 @@ fn Node.learn(edit self, transaction: Transaction, finding: Finding) -> List<Eff
 
 // Nobody waits for these messages, or repeats them. A lot that misses one recovers by itself.
 fn Node.announce(edit self, transaction: Transaction, verdict: Verdict) -> List<Effect> {
+  proved require @can_keep(transaction, verdict)
+
   others = verdict.evidence.listed().filter(write => write.lot != @id)
   decision: List<Effect> = [:decide(verdict)]
   decision
@@ -340,6 +362,8 @@ fn Node.announce(edit self, transaction: Transaction, verdict: Verdict) -> List<
 }
 
 fn Node.settle(edit self, transaction: Transaction, verdict: Verdict) -> List<Effect> {
+  proved require @can_keep(transaction, verdict)
+
   if @verdicts.has(transaction) { return [] }
 
   @lot.settle(transaction, verdict.committed_write(@id))
