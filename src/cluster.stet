@@ -271,9 +271,6 @@ pub proof fn success_reserves_the_order(cluster: Cluster, action: Action, lot: N
   if lot < cluster.nodes.size { settled_lots_are_right(cluster, action.transaction, lot) }
   if cluster.orders.get(action.transaction) is some(sent)
       and last_write_to(sent, lot) is some(write) {
-    prove staged_listing(cluster.nodes, action.transaction) is some(listing)
-      and listing.writes.has(write)
-
     // The customer's last write is the listed one, so its stock is kept.
     commits_keep_their_stock(cluster, action.transaction, write)
   }
@@ -327,8 +324,6 @@ pub proof fn idle_lots_are_right(cluster: Cluster, transaction: Transaction, lot
   if is_all_stored(cluster.nodes, transaction)
       and cluster.orders.get(transaction) is some(sent)
       and last_write_to(sent, lot) is some(write) {
-    prove staged_listing(cluster.nodes, transaction) is some(listing) and listing.writes.has(write)
-
     // A lot that owes something holds something, and so can't be idle without the verdict.
     commits_keep_their_stock(cluster, transaction, write)
   }

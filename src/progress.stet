@@ -184,7 +184,6 @@ proof fn answers_are_enough(before: Cluster, after: Cluster, id: NodeId, transac
       and has.record is some(second) {
     prove before.nodes[id].cites(transaction, :record(first))
     prove after.nodes[id].cites(transaction, :record(second))
-    prove is_true(before.nodes, transaction, :record(first))
     prove is_true(after.nodes, transaction, :record(first))
     prove first == second
     prove after.nodes[id].is_prompt()
