@@ -17,14 +17,15 @@
 8. If I was told that my order succeeded, the last quantity that I asked of each lot is reserved for it.
 
 ## Other rules
-- A node starts a recovery if it has no verdict after 100 ms as the coordinator, 200 ms as the record's keeper, or 400 ms as another lot. The last two start counting again after a restart.
-- A lost write isn't sent again, so it aborts its order. A recovery repeats its unanswered checks after 100 ms, and then doubles the wait, up to a minute.
+- A node starts a recovery if it has no verdict after 100 ms as the coordinator, 200 ms as the record's keeper, or 400 ms as another lot. The last two count from when they first store a part of the order, and start again after a restart. So a lot that has stored nothing starts none by itself.
+- A lost write isn't sent again, so it aborts its order if it's listed. A recovery repeats its unanswered checks after 100 ms, and then doubles the wait, up to a minute.
+- A `recover` line does nothing, and prints nothing, at a node that has the verdict. A node that crashes forgets its recoveries, and goes back only to the orders that it has stored a part of.
 - One blocked write is enough for an abort, so the evidence may show "no answer yet" for others.
 - Beside a write that was found missing, the report names the order's latest earlier write that the lot has stored, if there is one.
 - A write that's refused for want of stock is refused for good, and aborts its order if it's listed.
 - Until a lot has the verdict, it holds the largest quantity that it has stored for the order. An earlier write that arrives after a later one was stored or blocked is refused.
 - A customer whose coordinator crashes before the verdict hears nothing, even if the order is committed.
-- An order's verdict is "none" if no part of it was ever stored, and nobody recovered it. An order that's placed at a node that's down is never sent. Nor is one whose coordinator has aborted it already, by a recovery that came before the order, and its customer is told at once that it failed.
+- An order's verdict is "none" if no part of it was ever stored, and no node stayed up long enough to decide it. An order that's placed at a node that's down is never sent. Nor is one whose coordinator has aborted it already, by a recovery that came before the order, and its customer is told at once that it failed.
 - Every crashed node restarts, and crashes that overlap end with the later one. A run ends when nothing is left to happen, so `lose 100%` is refused.
 - Within one millisecond, restarts come first, then the scenario's `at` lines in their order, and then packets and alarms.
 - What a node sends to itself arrives at once, before any of those, and no fault touches it.

@@ -107,6 +107,32 @@ test "a write that beats its check by a millisecond commits, and one that's late
   expect played.reserved() == if outcome is :committed { [2, 3] } else { [0, 0] }
 }
 
+test "a lost write aborts its order only if it's listed" {
+  (write, outcome) = each(("w1", Outcome.committed), ("w2", Outcome.aborted))
+  played = run_shop("at 50 order rx2 via app aspirin 4 aspirin 1\nlose rx2 {write} to aspirin")
+  expect played.answers().map(answer => answer.1) == [:committed, outcome]
+  expect played.reserved() == if outcome is :committed { [3, 3] } else { [2, 3] }
+}
+
+test "a lot that has stored nothing of an order starts no recovery of it" {
+  played = run_shop("""
+    at 50 order rx2 via app aspirin 1 insulin 6
+    at 55 crash app for 10
+    at 65 crash aspirin for 1000
+    """)
+  expect played.times_of(event => event is :began_recovery(_, _)) == [1265]
+}
+
+test "a node that has the verdict does nothing when it's asked to recover" {
+  expect run_shop("at 500 recover rx1 via aspirin").timeline == run_shop("").timeline
+}
+
+test "a crash ends a recovery by a node that has stored nothing of the order" {
+  played = run_shop("at 0 recover rx1 via app\nat 5 crash app for 1")
+  expect played.times_of(event => event is :began_recovery(_, _)) == [0]
+  expect played.cluster.nodes[3].verdicts.is_empty()
+}
+
 test "a repeated write reserves nothing more, before the verdict or after it" {
   played = run_shop("repeat rx1 w2 to insulin after {each(0, 5, 5000)}")
   expect played.answers() == [(20, :committed)] and played.reserved() == [2, 3]
