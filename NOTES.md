@@ -5,6 +5,7 @@
 - **What if the staging record itself is missing?** SPEC.md speaks only of missing writes. Here the record is one more thing that has to be stored for a commit, and a recovery that finds it missing blocks it in the same way.
 - **Does stock that's held for an undecided order count as reserved?** Here it does, since that order may be committed already. So another order can be refused for stock that is released a moment later. It doesn't wait.
 - **May a node ever forget a block?** "Permanently" is taken at its word, so nothing that a node has stored or blocked is ever cleaned up.
+- **How large a run has to work?** SPEC.md gives no size. Here a whole run is kept in memory, at about 6 KB for each random order, and nothing is printed until it ends. So `random` accepts sizes that few machines can hold, and then runs out of memory. It could refuse them, or print as it goes and forget old packets.
 
 ## What must always hold
 1. An order that I was told succeeded is never aborted, and one that I was told failed is never committed. Everyone who decides an order decides the same.

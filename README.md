@@ -13,7 +13,7 @@ This program has the rules that each node follows, a simulated network, and a co
     tmp/lotcommit random --seed 7 --orders 20 --lots 4
     tmp/lotcommit random --seed 7 --scenario | tmp/lotcommit run - --trace
 
-`run` plays a scenario, and `random` makes one up. `--trace` prints every packet too, and `--scenario` prints the made-up scenario in place of playing it. The exit code is 0 whatever the verdicts are, 2 for a wrong option or scenario, and 3 if output was lost.
+`run` plays a scenario, and `random` makes one up. `--trace` prints every packet too, and `--scenario` prints the made-up scenario in place of playing it. The exit code is 0 whatever the verdicts are, 2 for a wrong option or scenario, 3 if output was lost, 102 if memory was refused, and 141 if the reader went away, as with `| head`.
 
 In scenarios/earlier-write.txt, the customer changes 1 insulin to 3, the coordinator crashes, and the changed write is late:
 
@@ -56,7 +56,7 @@ Each line is a statement, and `#` starts a comment. Times are in milliseconds. A
 
 A PACKET is `record`, a write such as `w2`, one of those after `check-` or `answer-`, or `verdict`.
 
-A run is kept in memory. 100,000 random orders take about a second and 650 MB, and a million take 14 seconds and 6 GB.
+A run is kept in memory. 100,000 random orders take about a second and 650 MB, and a million take 14 seconds and 6 GB. An order's cost grows with the square of its lots, above all when every one of them recovers it: one order of 2,000 lots, with one of them down for a second, takes 7 seconds and 3 GB.
 
 ## What's proved
 
@@ -66,22 +66,24 @@ These hold for any number of nodes and orders, however packets are delayed, reor
 - **Success means what the customer asked for.** If a customer is told that an order succeeded, each lot holds at least the order's last quantity for it, and just that once the lot has the verdict. A coordinator that has no verdict yet sends all of the order's writes and no others, with a record that lists just the last one to each lot.
 - **A verdict is "committed" just when the record and every write that it lists are stored,** and that's still so at every later time.
 - **What was found missing never lands,** and what was stored stays stored.
-- **No earlier write stands in.** A check answers "stored" only if that very write of that very order is stored.
-- **A lot never has more reserved than its stock,** counting all that it holds for every order. From the moment that an order is committed, each of its lots holds at least the listed quantity for it. Once a lot has the verdict, it holds exactly that, or nothing if the order is aborted.
+- **No earlier write stands in.** A check answers "stored" only if that very write of that very order is stored. Only a write's own packet stores it, and no two writes of an order share a number.
+- **No write or record is ignored.** One that arrives is stored or refused, and gets a reply. Only a check finds one missing.
+- **A lot never has more reserved than the stock that the scenario gives it,** counting all that it holds for every order. From the moment that an order is committed, each of its lots holds at least the listed quantity for it. Once a lot has the verdict, it holds exactly that, or nothing if the order is aborted.
 - **A verdict's evidence is true, and is enough for it.** Each finding in it is on the disk of the node that made it.
 - **The reason for a blocked write is true.** A missing write is set beside the latest earlier one that its lot has stored for the order, if there is one. A write that's refused for want of stock asked for more than other orders had left. Any other refusal is from a lot that has the verdict, or has dealt with a later write of the order.
 - **Stock that's held for an undecided order isn't forgotten.** In a simulation, its lot always has an alarm or a restart to come. No node sets an alarm for more than a minute.
 - **A recovery can't stall.** Suppose that a node's alarm rings twice, and each time its checks and their replies get through. Unless that node crashes meanwhile, it then has the verdict, whatever else happens. What counts as getting through is spelled out in src/progress.stet, and a test shows that it can be met.
+- **No customer is dropped.** Unless it crashes, a coordinator keeps a waiting customer in mind until it tells them the verdict. When a run ends, it has none left waiting.
 - **When a run ends, no stock is left held.** Each lot holds the customer's last quantity for a committed order, and nothing for any other.
 
-The proofs begin with a scenario's orders as they were read, and end with the nodes' state and what they did. They cover the calls that return, so they don't rule out a panic. A lot checks at run time that it has stored the write that a commit tells it to keep.
+The proofs begin with a scenario's lots and orders as they were read, and end with the nodes' state and what they did. They cover the calls that return, so they don't rule out a panic, except that a commit never tells a lot to keep a write that it lacks.
 
 ## What's only tested
 
 - That a run ends at all, which under random loss depends on chance, and that an order takes one round trip if nothing goes wrong.
-- That a customer whose coordinator stays up is told the verdict.
+- That each of a scenario's orders is placed, and that what a coordinator tells its customer reaches the report.
 - Reading scenarios, and the simulation's timing: when packets arrive and alarms ring, and how often chance strikes.
-- The printed report. One test audits the traces of random runs, line by line, against a plain model of the lots that's fed the packets that the trace says arrived.
+- The printed report. Tests audit the traces of random runs, including ones where lots coordinate and much happens at once, line by line, against a plain model of the lots that's fed the packets that the trace says arrived.
 
 ## The code
 
