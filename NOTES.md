@@ -1,11 +1,7 @@
 # Notes
 
 ## Open questions
-- **How does an earlier write to the same lot come about?** SPEC.md doesn't say. Here an order may name a lot twice, as when a customer changes a quantity. Both writes are sent, and the staging record lists only the last. Another order's write to the lot doesn't count either.
-- **What if the staging record itself is missing?** SPEC.md speaks only of missing writes. Here the record is one more thing that has to be stored for a commit, and a recovery that finds it missing blocks it in the same way.
-- **Does stock that's held for an undecided order count as reserved?** Here it does, since that order may be committed already. So another order can be refused for stock that is released a moment later. It doesn't wait.
-- **May a node ever forget a block?** "Permanently" is taken at its word, so nothing that a node has stored or blocked is ever cleaned up.
-- **How large a run has to work?** SPEC.md gives no size. Here a whole run is kept in memory, at about 6 KB for each random order, and nothing is printed until it ends. So `random` accepts sizes that few machines can hold, and then runs out of memory. It could refuse them, or print as it goes and forget old packets.
+None.
 
 ## What must always hold
 1. An order that I was told succeeded is never aborted, and one that I was told failed is never committed. Everyone who decides an order decides the same.
@@ -16,20 +12,32 @@
 6. The evidence that's printed for a verdict is true, and is enough for that verdict.
 7. Once the nodes are up and packets get through, no stock stays held for an abandoned order.
 8. If I was told that my order succeeded, the last quantity that I asked of each lot is reserved for it.
+9. However often and wherever I retry, my order reserves its stock at most once, and every answer that I get is the same and true.
+10. With automatic retries, every customer has heard a verdict when the run ends.
+11. A retry never lands a write or record that was found missing.
 
 ## Other rules
-- A node starts a recovery if it has no verdict after 100 ms as the coordinator, 200 ms as the record's keeper, or 400 ms as another lot. The last two count from when they first store a part of the order, and start again after a restart. So a lot that has stored nothing starts none by itself.
-- A lost write isn't sent again, so it aborts its order if it's listed. A recovery repeats its unanswered checks after 100 ms, and then doubles the wait, up to a minute.
+- An earlier write comes from naming a lot twice in an order. Another order's write to the lot doesn't stand in either.
+- A recovery that finds the record missing blocks it, like a missing write. Nothing that a node has stored or blocked is ever cleaned up.
+- Stock that's held for an undecided order counts as reserved. So another order can be refused for stock that is released a moment later. It doesn't wait.
+- A node takes a retry just as if the order were placed there, and so becomes one of its coordinators. It does nothing if it's down, answers at once if it has the verdict, and otherwise sends the same record and writes, under the same names. A retry can't be timed before its order, but may share its millisecond.
+- A node that takes a retry keeps its findings and any recovery, and its 100 ms start afresh. If it's recovering, its next checks come then, and its later waits go on doubling from where they were.
+- Each node that took a try, and hasn't crashed since, tells the customer the verdict, once for all the tries that it's holding. So a customer may be told more than once.
+- With automatic retries, a customer retries until they hear from any node, even if the order was placed at a node that was down. The first wait is 1 to 60,000 ms from the order's time, and it doubles each time, up to 60,000.
+- The first automatic retry goes to the node listed after the order's coordinator, or to the first if that's last or unlisted. Later ones go on round the list, which names at least one node and none twice. An `at` retry changes neither the timetable nor the turn.
+- The report's `tries` counts the order and every retry, also at nodes that were down. A wait runs from the order's time to the first answer, and the median of an even count is the lower middle one.
+- A node starts a recovery if it has no verdict after 100 ms as a coordinator, 200 ms as the record's keeper, or 400 ms as another lot. The last two count from when they first store a part of the order, and start again after a restart. So a lot that has stored nothing starts none by itself.
+- Only a retry sends a lost write or record again. Unless that arrives before a recovery's check, the loss of the record or a listed write aborts the order. A recovery repeats its unanswered checks after 100 ms, and then doubles the wait, up to a minute.
 - A `recover` line does nothing, and prints nothing, at a node that has the verdict. A node that crashes forgets its recoveries, and goes back only to the orders that it has stored a part of.
 - One blocked write is enough for an abort, so the evidence may show "no answer yet" for others.
 - Beside a write that was found missing, the report names the order's latest earlier write that the lot has stored, if there is one.
-- A write that's refused for want of stock is refused for good, and aborts its order if it's listed.
+- A write that's refused for want of stock is refused for good, even if a retry comes when there's stock again, and aborts its order if it's listed.
 - Until a lot has the verdict, it holds the largest quantity that it has stored for the order. An earlier write that arrives after a later one was stored or blocked is refused.
-- A customer whose coordinator crashes before the verdict hears nothing, even if the order is committed.
-- An order's verdict is "none" if no part of it was ever stored, and no node stayed up long enough to decide it. An order that's placed at a node that's down is never sent. Nor is one whose coordinator has aborted it already, by a recovery that came before the order, and its customer is told at once that it failed.
+- A customer hears nothing if each of their tries went to a node that was down, or that crashed before the verdict, even if the order is committed.
+- An order's verdict is "none" if no part of it was ever stored, and no node stayed up long enough to decide it. A node that's down doesn't send an order that's placed there. Nor does one that has aborted it already, by a recovery that came before the order, and it tells the customer at once that it failed.
 - Every crashed node restarts, and crashes that overlap end with the later one. A run ends when nothing is left to happen, so `lose 100%` is refused.
-- Within one millisecond, restarts come first, then the scenario's `at` lines in their order, and then packets and alarms.
+- Within one millisecond, restarts come first, then the scenario's `at` lines in their order, and then packets and alarms. An automatic retry waits until nothing else is left, even what an earlier retry set off, so an answer in that millisecond prevents it. Several go in the order of their `order` lines.
 - What a node sends to itself arrives at once, before any of those, and no fault touches it.
 - A packet has at most one mishap. A fault that names it comes first, and then the chances of loss, delay and repeat, in that order. Several faults for the same packet take one sending each, and a fault that never happens gets a note in the report.
-- Of two `seed` or `latency` lines, or two chances of one kind, the later counts.
+- Of two `seed`, `latency` or `retry after` lines, or two chances of one kind, the later counts. A `retry after` line covers all orders, wherever it stands, but comes below the nodes that it names.
 - A scenario's times, stocks and quantities go up to 4,294,967,295, and a quantity is at least 1. So that its times fit, `random` makes at most 25,000,000 orders.
