@@ -45,6 +45,7 @@ Each line is a statement, and `#` starts a comment. Times are in milliseconds. A
 | `lot NAME STOCK` | A node that keeps one lot. It can coordinate and recover too. |
 | `node NAME` | A node with no lot. |
 | `at TIME order NAME via NODE LOT QUANTITY...` | NODE coordinates an order. Its writes are named w1, w2 and so on, and the first lot keeps its record. If a lot is named twice, both writes are sent and the last is listed. |
+| `at TIME retry ORDER via NODE` | The customer gives the same order to NODE, which acts as if it were placed there. That can supply a lost write or record, but never one that's blocked or refused. |
 | `at TIME crash NODE for TIME` | NODE loses its memory but not its disk, and gets no packets until it restarts. |
 | `at TIME recover ORDER via NODE` | NODE takes the order for abandoned, rightly or not. Nodes also do this by themselves, on a timeout. |
 | `lose ORDER PACKET to NODE` | The first such packet is lost. |

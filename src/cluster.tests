@@ -76,11 +76,15 @@ test "whatever the network does, verdicts agree and the lots end up right" (seed
 
     seen = cluster.history.size
     node = rng.below(lot_count + 1)
-    match rng.below(30) {
+    match rng.below(32) {
       0 | 1 => orders.push(cluster.place(edit rng, orders.size))
       2 => cluster.restart(node)
       3 | 4 => cluster.suspect(node, orders[rng.below(orders.size)].transaction)
       5 => if rng.choice(pending) is some(position) { cluster.deliver(position) }
+      6 | 7 => {
+        retried = orders[rng.below(orders.size)]
+        cluster.order(node, retried.transaction, retried.sent)
+      }
       else => if not pending.is_empty() {
         cluster.deliver(pending.swap_remove(rng.below(pending.size)))
       }

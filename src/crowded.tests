@@ -38,3 +38,19 @@ fn trouble(edit rng: random.Rng, order: Str) -> Text {
     else => "repeat {target} after {time}"
   }
 }
+
+// Lines that retry a scenario's orders, at any of its nodes.
+pub fn retries(scenario: Str, seed: u64) -> Text {
+  var rng = random.new(seed), names = List<Text>(), text = "\n"
+  for line in scenario.lines() {
+    words = line.words().list()
+    if words is ["lot" | "node", name, ..] { names.push(name) }
+    ["at", word, "order", order, ..] = words else continue
+    for _ in 0..rng.below(4) {
+      time = [word, pick(edit rng, times)].sum(part => part.to_int() else panic("it's a time"))
+      text.add("at {time} retry {order} via {pick(edit rng, names)}\n")
+    }
+  }
+
+  text
+}

@@ -86,6 +86,17 @@ test "bad input prints one message, and exits with 2" with scenarios {
   })
 }
 
+test "a retry that's timed before its order is refused" with scenarios {
+  with_tool(() => {
+    shop = "lot aspirin 10\nlot insulin 5\nnode web\nnode app\n"
+    input = shop + "at 100 order rx1 via web aspirin 2\nat 99 retry rx1 via app\n"
+    expect run_command("run -", input: input) == CommandResult {
+      exit_code: 2,
+      stderr: "lotcommit: line 6: a retry can't come before its order, and rx1 is placed at 100\n",
+    }
+  })
+}
+
 test "a reader that goes away ends the tool with 141" with scenarios {
   with_tool(() => {
     process = start_command("run shop")

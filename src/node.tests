@@ -54,6 +54,18 @@ test "a recovery reads the record, checks each write, and repeats only what's un
   expect node.hear(:write(to_two, :stored)).first() == :decide(commit())
 }
 
+test "a node that takes a retry sends it all again, and keeps its findings and its recovery" {
+  var node = Node.new(0, 0)
+  first_try = node.step(order, :order([to_one, to_two]))
+  _ = node.hear(:record(:staged(listing())))
+  _ = node.hear(:write(to_one, :stored))
+  expect node.step(order, :suspicion) == [:send(2, :check_write(to_two)), :set_alarm(100ms)]
+
+  expect node.step(order, :order([to_one, to_two])) == first_try and node.is_recovering(order)
+  expect node.step(order, :suspicion) == [:send(2, :check_write(to_two)), :set_alarm(200ms)]
+  expect node.hear(:write(to_two, :stored)).count(effect => effect is :tell_customer(_)) == 1
+}
+
 test "a recovery doubles its wait up to a minute, and never gives up" {
   var node = Node.new(3, 0)
   doubling: List<Int> = [100, 200, 400, 800, 1600, 3200, 6400, 12_800, 25_600, 51_200]

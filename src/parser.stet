@@ -19,7 +19,7 @@ type Parser {
 table Statement | form: Str {
   lot           | "`lot NAME STOCK`"
   node          | "`node NAME`"
-  at            | "`at TIME order NAME via NODE LOT QUANTITY...`, `at TIME crash NODE for TIME` or `at TIME recover ORDER via NODE`"
+  at            | "`at TIME order NAME via NODE LOT QUANTITY...`, `at TIME retry ORDER via NODE`, `at TIME crash NODE for TIME` or `at TIME recover ORDER via NODE`"
   lose          | "`lose ORDER PACKET to NODE` or `lose N%`"
   delay         | "`delay ORDER PACKET to NODE by TIME` or `delay N% by TIME`"
   repeat        | "`repeat ORDER PACKET to NODE after TIME` or `repeat N% after TIME`"
@@ -46,8 +46,9 @@ fn Parser.read(edit self, words: [Str]) {
     [] => {}
     ["lot", name, stock] => @add_node(name, some(number(stock, "a stock", least: 0)))
     ["node", name] => @add_node(name, none)
-    ["at", time, ..] => {
-      cue = Cue { time: millis(time), act: @act(words[2..]) }
+    ["at", word, ..] => {
+      time = millis(word)
+      cue = Cue { time, act: @act(time, words[2..]) }
       @scenario.cues.push(cue)
     }
     ["lose", order, packet, "to", node] => @add_fault(@target(order, packet, node), :loss)
@@ -80,11 +81,12 @@ fn misuse(keyword: Str) -> Problem {
   Problem { message: "`{keyword}` isn't a statement, which begins with one of: {known}" }
 }
 
-fn Parser.act(edit self, words: [Str]) -> Act {
+fn Parser.act(edit self, time: Millis, words: [Str]) -> Act {
   match words {
     ["order", name, "via", node, _, _, ..] if words.size % 2 == 0 => {
-      :order(@add_order(name, @node(node), words[4..]))
+      :order(@add_order(name, time, @node(node), words[4..]))
     }
+    ["retry", order, "via", node] => :retry(@order_placed_by(time, order), @node(node))
     ["crash", node, "for", downtime] => :crash(@node(node), millis(downtime))
     ["recover", order, "via", node] => :recover(@node(node), @transaction(order))
     else => fail misuse("at")
@@ -102,7 +104,7 @@ fn Parser.add_node(edit self, name: Str, stock: Quantity?) {
 }
 
 // Each pair is a lot and a quantity. Returns the order's position.
-fn Parser.add_order(edit self, name: Str, coordinator: NodeId, pairs: [Str]) -> Size {
+fn Parser.add_order(edit self, name: Str, time: Millis, coordinator: NodeId, pairs: [Str]) -> Size {
   check_name(name)
   if @transactions.has(name) {
     fail Problem { message: "there's already an order named `{name}`" }
@@ -120,7 +122,7 @@ fn Parser.add_order(edit self, name: Str, coordinator: NodeId, pairs: [Str]) -> 
 
   transaction = Transaction { number: @scenario.orders.size, keeper: sent[0].lot }
   @transactions[name] = transaction
-  @scenario.orders.push(Order { name, transaction, coordinator, writes: sent })
+  @scenario.orders.push(Order { name, time, transaction, coordinator, writes: sent })
   transaction.number
 }
 
@@ -152,6 +154,19 @@ fn Parser.lot(self, name: Str) -> NodeId {
 fn Parser.transaction(self, name: Str) -> Transaction {
   @transactions.get(name)
     else fail Problem { message: "no earlier line has an order named `{name}`" }
+}
+
+// Returns the order's position.
+fn Parser.order_placed_by(self, time: Millis, name: Str) -> Size {
+  position = @transaction(name).number
+  placed = @scenario.orders[position].time
+  if time < placed {
+    fail Problem {
+      message: "a retry can't come before its order, and {name} is placed at {placed}",
+    }
+  }
+
+  position
 }
 
 // Names are printed as they are.

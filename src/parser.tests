@@ -17,6 +17,7 @@ test "a scenario with every statement" {
     at 9 order rx1 via web paracétamol 2 aspirin 3 paracétamol 1
     at 5 crash web for 100
     at 30 recover rx1 via aspirin
+    at 9 retry rx1 via paracétamol
     lose rx1 verdict to aspirin
     delay rx1 w2 to aspirin by 50
     repeat rx1 answer-w3 to web after 60
@@ -29,11 +30,13 @@ test "a scenario with every statement" {
   ]
 
   expect scenario.nodes.map(node => node.stock) == [10, 4294967295, none]
-  expect scenario.orders == [Order { name: "rx1", transaction, coordinator: 2, writes: sent }]
+  expect scenario.orders
+    == [Order { name: "rx1", time: 9, transaction, coordinator: 2, writes: sent }]
   expect scenario.cues == [
     Cue { time: 9, act: :order(0) },
     Cue { time: 5, act: :crash(2, 100) },
     Cue { time: 30, act: :recover(0, transaction) },
+    Cue { time: 9, act: :retry(0, 1) },
   ]
   expect scenario.faults == [
     Fault { target: Target { transaction, name: :verdict, to: 0 }, mishap: :loss },
@@ -78,6 +81,8 @@ test problem_with {
   "at 1 order rx2 via web aspirin 0"    => "a quantity is a whole number from 1 to 4294967295, not `0`"
   "at 1 crash app for 5"                => "no earlier line has a lot or node named `app`"
   "at 1 recover rx2 via web"            => "no earlier line has an order named `rx2`"
+  "at 1 retry rx2 via web"              => "no earlier line has an order named `rx2`"
+  "at 1 retry rx1 via app"              => "no earlier line has a lot or node named `app`"
   "latency 9 to 3"                      => "the longest latency is a whole number from 9 to 4294967295, not `3`"
   "lose rx1 w2 to aspirin"              => "rx1 has no packet `w2`, only record, check-record, answer-record, verdict, w1, check-w1, answer-w1"
   "lose 100%"                           => "this percentage is a whole number from 0 to 99, not `100`"

@@ -35,7 +35,9 @@ fn Report.order(self, transaction: Transaction) -> Str { @scenario.orders[transa
 
 fn Report.event(self, event: Event) -> Text {
   match event {
-    :ordered(number) => @placing(@scenario.orders[number])
+    :retried(number, node) =>
+      "the customer retries {@scenario.orders[number].name} via {@node(node)}"
+    :ordered(number, node) => @placing(@scenario.orders[number], node)
     :found_decided(node, transaction) =>
       "{@node(node)} already has a verdict on {@order(transaction)}, and sends nothing"
     :found_down(node, transaction) =>
@@ -61,9 +63,9 @@ fn Report.event(self, event: Event) -> Text {
   }
 }
 
-fn Report.placing(self, order: Order) -> Text {
+fn Report.placing(self, order: Order, node: NodeId) -> Text {
   sent = order.writes.map(write => @write(write)).join(", ")
-  "{@node(order.coordinator)} sends {order.name}: {sent} and the record"
+  "{@node(node)} sends {order.name}: {sent} and the record"
 }
 
 fn Report.write(self, write: Write) -> Text {

@@ -10,7 +10,12 @@ import ./simulation
 data Item { name: Text, lot: Text, quantity: Int }
 
 // What one node has to do with one order.
-data Part { held: Int = 0, has_verdict: Bool = false, is_recovering: Bool = false }
+data Part {
+  held: Int = 0,
+  has_verdict: Bool = false,
+  is_recovering: Bool = false,
+  has_customer: Bool = false,
+}
 
 data Basket {
   time: Int,
@@ -18,7 +23,7 @@ data Basket {
   items: List<Item>,
   states: Map<Text, Text> = Map(),  // How the record and each write have to be described.
   parts: Map<Text, Part> = Map(),
-  is_customer_waiting: Bool = false,
+  tries: Int = 0,
   verdict: Text = "none",
   heard: Text = "nothing",
 }
@@ -27,7 +32,8 @@ type Audit {
   lines: Deque<Text> = Deque(),  // What's left to read, with one space between words.
   stocks: Map<Text, Int> = Map(),
   baskets: Map<Text, Basket> = Map(),
-  requests: Set<Text> = Set(),  // The time, order and node of each line that orders or recovers.
+  requests: Set<Text> = Set(),  // The time, order and node of each line that recovers.
+  retries: List<Text> = [],     // The same for each line that retries, until it happens.
   down: Set<Text> = Set(),
   now: Int = 0,
 }
@@ -91,7 +97,8 @@ fn Basket.decide(edit self, name: Str, is_check: Bool, unreserved: Int) {
 fn Audit.read_scenario(edit self, words: [Str]) {
   if words is ["lot", lot, stock] { @stocks[lot] = number_in(stock) }
   ["at", time, verb, order, "via", node, ..] = words else return
-  @requests.add("{time} {order} {node}")
+  if verb == "recover" { @requests.add("{time} {order} {node}") }
+  if verb == "retry" { @retries.push("{time} {order} {node}") }
   if verb != "order" { return }
 
   var items = List<Item>()
@@ -108,23 +115,14 @@ fn Audit.expect_event(edit self, event: Str) { expect @next_line() == "{@now} ms
 
 fn Audit.read_event(edit self, event: Str) {
   match event.words().list() {
-    [node, "sends", order, ..] => {
-      edit basket = @baskets[order.trim_suffix(":")]
-      sent = basket.items.map(item => item.label()).join(", ")
-      expect event == "{basket.coordinator} sends {order} {sent} and the record"
-      expect @now == basket.time and not @down.has(node) and not basket.part(node).has_verdict
-      basket.is_customer_waiting = true
-    }
-    [node, "already", "has", "a", "verdict", "on", word, ..] => {
-      order = word.trim_suffix(",")
-      edit basket = @baskets[order]
-      expect node == basket.coordinator and @now == basket.time and basket.part(node).has_verdict
-      basket.is_customer_waiting = true
-      @settle(order, node)
+    [node, "sends", order, ..] | [node, "already", "has", "a", "verdict", "on", order, ..] => {
+      @read_first_try(order.trim_suffix(":").trim_suffix(","), node, event)
     }
     [node, "is", "down,", "and", "does", "nothing", "about", order] => {
+      if @is_first_try_due(order, node) { return @read_first_try(order, node, event) }
       expect @down.has(node) and @requests.has("{@now} {order} {node}")
     }
+    ["the", "customer", "retries", order, "via", node] => @read_retry(order, node)
     [node, "crashes"] => @crash(node)
     [node, "restarts"] => expect @down.swap_remove(node)
     [node, "starts", "a", "recovery", "of", order] => {
@@ -145,12 +143,49 @@ fn Audit.read_event(edit self, event: Str) {
   }
 }
 
+fn Audit.is_first_try_due(self, order: Str, node: Str) -> Bool {
+  basket = @baskets[order]
+  basket.tries == 0 and @now == basket.time and node == basket.coordinator
+}
+
+fn Audit.read_first_try(edit self, order: Str, node: Str, event: Str) {
+  expect @is_first_try_due(order, node)
+  @read_try(order, node, event)
+}
+
+fn Audit.read_retry(edit self, order: Str, node: Str) {
+  asked = @retries.find("{@now} {order} {node}") else panic("no line asks for this retry")
+  _ = @retries.remove(asked)
+  expect @baskets[order].tries > 0
+  line = @next_line()
+  @read_try(order, node, line.strip_prefix("{@now} ms ") else panic("the node acts at once"))
+}
+
+// The event is what the node does about it.
+fn Audit.read_try(edit self, order: Str, node: Str, event: Str) {
+  edit basket = @baskets[order]
+  basket.tries += 1
+  if @down.has(node) {
+    expect event == "{node} is down, and does nothing about {order}"
+    return
+  }
+
+  basket.parts.get_or_insert(node, Part {}).has_customer = true
+  if basket.part(node).has_verdict {
+    expect event == "{node} already has a verdict on {order}, and sends nothing"
+    return @settle(order, node)
+  }
+
+  sent = basket.items.map(item => item.label()).join(", ")
+  expect event == "{node} sends {order}: {sent} and the record"
+}
+
 fn Audit.crash(edit self, node: Str) {
   expect @down.add(node)
   for order in @baskets.keys() {
-    edit basket = @baskets[order]
-    basket.parts.get_or_insert(node, Part {}).is_recovering = false
-    if basket.coordinator == node { basket.is_customer_waiting = false }
+    edit part = @baskets[order].parts.get_or_insert(node, Part {})
+    part.is_recovering = false
+    part.has_customer = false
   }
 }
 
@@ -199,10 +234,10 @@ fn Audit.read_evidence(edit self, order: Str) {
 
 fn Audit.settle(edit self, order: Str, node: Str) {
   edit basket = @baskets[order]
+  has_customer = basket.part(node).has_customer
   basket.parts[node] = Part { held: basket.sold(node), has_verdict: true }
-  if node != basket.coordinator or not basket.is_customer_waiting { return }
+  if not has_customer { return }
 
-  basket.is_customer_waiting = false
   basket.heard = if basket.is_complete() { "succeeded" } else { "failed" }
   @expect_event("{node} tells the customer that {order} {@baskets[order].heard}")
 }
@@ -213,7 +248,8 @@ fn Audit.expect_tables(self) {
   for order, basket in @baskets {
     expect (basket.verdict == "committed") == basket.is_complete()
     expect basket.verdict != "none" or basket.states.all((name, _) => not basket.is_stored(name))
-    expect not basket.is_customer_waiting and basket.parts.all((_, part) => not part.is_recovering)
+    expect basket.tries > 0
+    expect basket.parts.all((_, part) => not (part.has_customer or part.is_recovering))
     rows.push("{order} {basket.verdict} {basket.heard}")
   }
 
@@ -224,7 +260,7 @@ fn Audit.expect_tables(self) {
     rows.push("{lot} {stock} {sold}")
   }
 
-  expect @lines.map(line => line) == rows and @down.is_empty()
+  expect @lines.map(line => line) == rows and @down.is_empty() and @retries.is_empty()
 }
 
 fn audited_trace(text: Str) -> Text {
@@ -269,6 +305,11 @@ test "each line of a report fits the scenario and the packets that arrived" (
 
 test "a report passes the audit when lots coordinate, and much happens at once" (seed: u64) {
   _ = audited_trace(crowded.draw(seed))
+}
+
+test "a report passes the audit when customers retry" (seed: u64, is_crowded: Bool) {
+  text = if is_crowded { crowded.draw(seed) } else { generator.generate(seed, 8, 3) }
+  _ = audited_trace(text + crowded.retries(text, seed))
 }
 
 // The packet that each line's fault is for, in a scenario or a report.

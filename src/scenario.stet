@@ -24,11 +24,22 @@ pub spec fn Scenario.is_numbered(self) -> Bool {
 // One that has no stock keeps no lot, and only coordinates and recovers.
 pub data Machine { name: Text, stock: Quantity? }
 
-pub data Order { name: Text, transaction: Transaction, coordinator: NodeId, writes: List<Write> }
+// The time and the coordinator are those of the first try.
+pub data Order {
+  name: Text,
+  time: Millis,
+  transaction: Transaction,
+  coordinator: NodeId,
+  writes: List<Write>,
+}
 
 pub data Cue { time: Millis, act: Act }
 
-pub type Act = order(Size) | crash(NodeId, downtime: Millis) | recover(NodeId, Transaction)
+pub type Act =
+  | order(Size)
+  | retry(order: Size, NodeId)
+  | crash(NodeId, downtime: Millis)
+  | recover(NodeId, Transaction)
 
 // A delay adds to the latency. A repeat's copy arrives that long after the packet itself.
 pub type Mishap = loss | delay(Millis) | repeat(Millis)

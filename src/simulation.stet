@@ -9,10 +9,10 @@ import ./writes { NodeId, Transaction }
 
 // A `position` is a place in the cluster's history.
 pub type Event =
-  | ordered(order: Size)
-  // A recovery gave the coordinator a verdict before the order.
-  | found_decided(NodeId, Transaction)
-  | found_down(NodeId, Transaction)  // The node was asked to order or recover while it was down.
+  | retried(order: Size, NodeId)
+  | ordered(order: Size, NodeId)
+  | found_decided(NodeId, Transaction)  // The node had a verdict before it was given the order.
+  | found_down(NodeId, Transaction)     // The node was asked to order or recover while it was down.
   | crashed(NodeId)
   | restarted(NodeId)
   | began_recovery(NodeId, Transaction)
@@ -181,7 +181,8 @@ fn Simulation.keep(edit self, appointment: Appointment) {
   @now = appointment.time
   first_new = @cluster.history.size
   match appointment.task {
-    :cue(:order(order)) => @place(order)
+    :cue(:order(order)) => @place(order, @scenario.orders[order].coordinator)
+    :cue(:retry(order, node)) => @retry(order, node)
     :cue(:crash(node, downtime)) => @crash(node, downtime)
     :cue(:recover(node, transaction)) => @suspect(node, transaction)
     :loopback(position) | :arrival(position) => @deliver(position)
@@ -201,17 +202,20 @@ fn Simulation.keep(edit self, appointment: Appointment) {
   }
 }
 
-fn Simulation.place(edit self, number: Size) {
+fn Simulation.place(edit self, number: Size, node: NodeId) {
   order = @scenario.orders[number]
-  if @is_down(order.coordinator) {
-    return @note(:found_down(order.coordinator, order.transaction))
-  }
+  if @is_down(node) { return @note(:found_down(node, order.transaction)) }
 
-  is_decided = @cluster.nodes[order.coordinator].verdicts.has(order.transaction)
-  @cluster.order(order.coordinator, order.transaction, order.writes)
-  @note(
-    if is_decided { :found_decided(order.coordinator, order.transaction) } else { :ordered(number) }
-  )
+  is_decided = @cluster.nodes[node].verdicts.has(order.transaction)
+  @cluster.order(node, order.transaction, order.writes)
+  @note(if is_decided { :found_decided(node, order.transaction) } else { :ordered(number, node) })
+}
+
+// A node can't tell a retry from a first try. It's safe because the transaction and its writes keep
+// their names, and a lot decides each write just once.
+fn Simulation.retry(edit self, number: Size, node: NodeId) {
+  @note(:retried(number, node))
+  @place(number, node)
 }
 
 fn Simulation.crash(edit self, node: NodeId, downtime: Millis) {

@@ -219,3 +219,33 @@ test "what a node sends to itself arrives just once, before anything else is don
     expect meanwhile.all(action => action.node == to and action.transaction == sending.transaction)
   }
 }
+
+test "a retry supplies a lost write or record, unless a check got there first" {
+  lost = each("record to aspirin", "w2 to insulin")
+  (time, outcome) = each((99, Outcome.committed), (101, Outcome.aborted))
+  played = run_shop("lose rx1 {lost}\nat {time} retry rx1 via app")
+  expect played.answers().map(answer => answer.1) == [outcome, outcome]
+  expect played.reserved() == if outcome is :committed { [2, 3] } else { [0, 0] }
+}
+
+test "a retry doesn't land a write that was refused, though there's stock again" {
+  played = run_shop("""
+    lose rx1 w1 to aspirin
+    at 50 order rx2 via app insulin 4
+    at 55 crash app for 100
+    at 200 retry rx2 via app
+    """)
+  expect played.answers() == [(120, :aborted), (220, :aborted)] and played.reserved() == [0, 0]
+}
+
+test "retries at every node at once reserve the stock once, and each node answers once" {
+  retries = ["web", "app", "aspirin", "insulin"].map(node => "at 0 retry rx1 via {node}\n")
+  played = run_shop(retries.join("").repeat(3))
+  expect played.answers() == List.filled(4, (20, Outcome.committed)) and played.reserved() == [2, 3]
+}
+
+test "a retry starts a node's 100 ms afresh, whatever it was waiting for" {
+  (node, times) = each(("web", [190, 210]), ("aspirin", [100, 190]))
+  played = run_shop("at 5 crash insulin for 300\nat 90 retry rx1 via {node}")
+  expect played.times_of(event => event is :began_recovery(_, _)) == times
+}
