@@ -25,7 +25,7 @@ In scenarios/earlier-write.txt, the customer changes 1 insulin to 3, the coordin
     at 5 crash web for 1000
     delay rx1 w3 to insulin by 500
 
-The report has these lines, and ends with each order's verdict and each lot's reserved stock:
+The report has these lines:
 
     210 ms  aspirin starts a recovery of rx1
     230 ms  aspirin decides that rx1 is ABORTED
@@ -33,6 +33,8 @@ The report has these lines, and ends with each order's verdict and each lot's re
                 w1 (2 aspirin): stored
                 w3 (3 insulin): found missing, and blocked for good (the earlier w2 doesn't count)
     510 ms  insulin turns away rx1 w3: found missing, and blocked for good (the earlier w2 doesn't count)
+
+It ends with three tables: each order's verdict, with how often its customer tried and how many milliseconds they waited for the first answer; each lot's reserved stock; and the median and longest wait of the customers who heard each answer.
 
 scenarios/ has more, each with its output beside it.
 

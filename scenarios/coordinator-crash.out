@@ -11,9 +11,14 @@
                 w2 (3 insulin): stored
    1005 ms  web restarts
 
-order  verdict    customer heard
-rx1    committed  nothing
+order  verdict    customer heard  tries  waited
+rx1    committed  nothing             1       -
 
 lot      stock  reserved
 aspirin     10         2
 insulin      5         3
+
+customer heard  orders  median wait  longest wait
+succeeded            0            -             -
+failed               0            -             -
+nothing              1            -             -

@@ -12,9 +12,14 @@
     520 ms  rx1 verdict from aspirin to web is lost, since its receiver is down
    1005 ms  web restarts
 
-order  verdict  customer heard
-rx1    aborted  nothing
+order  verdict  customer heard  tries  waited
+rx1    aborted  nothing             1       -
 
 lot      stock  reserved
 aspirin     10         0
 insulin      5         0
+
+customer heard  orders  median wait  longest wait
+succeeded            0            -             -
+failed               0            -             -
+nothing              1            -             -

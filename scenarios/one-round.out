@@ -13,10 +13,15 @@
                 w2 (3 insulin): refused for good, with only 2 free
      22 ms  app tells the customer that rx2 failed
 
-order  verdict    customer heard
-rx1    committed  succeeded
-rx2    aborted    failed
+order  verdict    customer heard  tries  waited
+rx1    committed  succeeded           1      20
+rx2    aborted    failed              1      20
 
 lot      stock  reserved
 aspirin     10         2
 insulin      5         3
+
+customer heard  orders  median wait  longest wait
+succeeded            1           20            20
+failed               1           20            20
+nothing              0            -             -

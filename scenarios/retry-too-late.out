@@ -19,9 +19,14 @@
     235 ms  app tells the customer that rx1 failed
    1005 ms  web restarts
 
-order  verdict  customer heard
-rx1    aborted  failed
+order  verdict  customer heard  tries  waited
+rx1    aborted  failed              2     235
 
 lot      stock  reserved
 aspirin     10         0
 insulin      5         0
+
+customer heard  orders  median wait  longest wait
+succeeded            0            -             -
+failed               1          235           235
+nothing              0            -             -

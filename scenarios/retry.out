@@ -18,9 +18,14 @@
     300 ms  insulin tells the customer that rx1 succeeded
    1005 ms  web restarts
 
-order  verdict    customer heard
-rx1    committed  succeeded
+order  verdict    customer heard  tries  waited
+rx1    committed  succeeded           4      70
 
 lot      stock  reserved
 aspirin     10         2
 insulin      5         5
+
+customer heard  orders  median wait  longest wait
+succeeded            1           70            70
+failed               0            -             -
+nothing              0            -             -

@@ -24,9 +24,14 @@
                 w2 (3 insulin): stored
    1025 ms  web restarts
 
-order  verdict    customer heard
-rx1    committed  succeeded
+order  verdict    customer heard  tries  waited
+rx1    committed  succeeded           1      20
 
 lot      stock  reserved
 aspirin     10         2
 insulin      5         3
+
+customer heard  orders  median wait  longest wait
+succeeded            1           20            20
+failed               0            -             -
+nothing              0            -             -

@@ -11,6 +11,10 @@ const evidence_indent = "\n" + " ".repeat(time_width + 9)
 
 type Report { scenario: read Scenario, run: read Run }
 
+// How an order ended. Placing it counts as the first try.
+data Summary { verdict: Outcome? = none, tries: Int = 1, first_answer: Answer? = none }
+data Answer { outcome: Outcome, waited: Int }
+
 // A trace has every packet too.
 pub fn describe(scenario: Scenario, run: Run, is_trace: Bool) -> Text {
   report = Report { scenario, run }
@@ -26,7 +30,8 @@ pub fn describe(scenario: Scenario, run: Run, is_trace: Bool) -> Text {
     text.add("note: a fault for {packet} found no packet to happen to\n")
   }
 
-  "{text}\n{report.order_table()}\n{report.lot_table()}"
+  summaries = report.summaries()
+  "{text}\n{report.order_table(summaries)}\n{report.lot_table()}\n{wait_table(summaries)}"
 }
 
 fn Report.node(self, id: NodeId) -> Str { @scenario.nodes[id].name }
@@ -137,24 +142,43 @@ table answer(outcome: Outcome) -> Str {
   :aborted   => "failed"
 }
 
-// An order has no verdict if nothing of it was stored and its coordinator was down or crashed.
-fn Report.order_table(self) -> Text {
-  var decided = Map<Transaction, Outcome>(), told = Map<Transaction, Outcome>()
-  for action in @run.cluster.history {
-    if action.effect is :decide(verdict) { decided[action.transaction] = verdict.outcome }
-    if action.effect is :tell_customer(verdict) { told[action.transaction] = verdict.outcome }
+fn heard(outcome: Outcome?) -> Str { outcome.map(answer) else "nothing" }
+
+fn wait_cell(wait: Int?) -> Text { wait.map(millis => "{millis}") else "-" }
+
+// One for each of the scenario's orders, in their order.
+fn Report.summaries(self) -> List<Summary> {
+  var summaries = List.filled(@scenario.orders.size, Summary {})
+  for entry in @run.timeline {
+    if entry.event is :retried(number, _) { summaries[number].tries += 1 }
+    :acted(position) = entry.event else continue
+    action = @run.cluster.history[position]
+    number = action.transaction.number
+    edit summary = summaries[number]
+    if action.effect is :decide(verdict) { summary.verdict = verdict.outcome }
+    if action.effect is :tell_customer(verdict) and summary.first_answer is none {
+      waited = entry.time - @scenario.orders[number].time
+      summary.first_answer = Answer { outcome: verdict.outcome, waited }
+    }
   }
 
-  var rows: List<List<Text>> = [["order", "verdict", "customer heard"]]
-  for order in @scenario.orders {
+  summaries
+}
+
+// An order has no verdict if nothing of it was stored and its coordinators were down or crashed.
+fn Report.order_table(self, summaries: [Summary]) -> Text {
+  var rows: List<List<Text>> = [["order", "verdict", "customer heard", "tries", "waited"]]
+  for number, summary in summaries {
     rows.push([
-      order.name,
-      decided.get(order.transaction)?.name else "none",
-      told.get(order.transaction).map(answer) else "nothing",
+      @scenario.orders[number].name,
+      summary.verdict?.name else "none",
+      heard(summary.first_answer?.outcome),
+      "{summary.tries}",
+      wait_cell(summary.first_answer?.waited),
     ])
   }
 
-  unicode.format_table(rows, [])
+  unicode.format_table(rows, [:left, :left, :left, :right, :right])
 }
 
 fn Report.lot_table(self) -> Text {
@@ -165,4 +189,21 @@ fn Report.lot_table(self) -> Text {
   }
 
   unicode.format_table(rows, [:left, :right, :right])
+}
+
+fn wait_table(summaries: [Summary]) -> Text {
+  var rows: List<List<Text>> = [["customer heard", "orders", "median wait", "longest wait"]]
+  outcomes: List<Outcome?> = [:committed, :aborted, none]
+  for outcome in outcomes {
+    group = summaries.filter(summary => summary.first_answer?.outcome == outcome)
+    waits = group.filter_map(summary => summary.first_answer?.waited)
+    rows.push([heard(outcome), "{group.size}", wait_cell(median(waits)), wait_cell(waits.max())])
+  }
+
+  unicode.format_table(rows, [:left, :right, :right, :right])
+}
+
+// Of an even count, this is the lower middle one.
+fn median(waits: [Int]) -> Int? {
+  if waits.is_empty() { none } else { waits.sorted()[(waits.size - 1) / 2] }
 }

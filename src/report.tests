@@ -26,6 +26,7 @@ data Basket {
   tries: Int = 0,
   verdict: Text = "none",
   heard: Text = "nothing",
+  waited: Int? = none,
 }
 
 type Audit {
@@ -238,19 +239,21 @@ fn Audit.settle(edit self, order: Str, node: Str) {
   basket.parts[node] = Part { held: basket.sold(node), has_verdict: true }
   if not has_customer { return }
 
+  if basket.waited is none { basket.waited = @now - basket.time }
   basket.heard = if basket.is_complete() { "succeeded" } else { "failed" }
   @expect_event("{node} tells the customer that {order} {@baskets[order].heard}")
 }
 
 // By the end, every customer who's still waiting has an answer, and only what's sold is reserved.
 fn Audit.expect_tables(self) {
-  var rows: List<Text> = ["order verdict customer heard"]
+  var rows: List<Text> = ["order verdict customer heard tries waited"]
   for order, basket in @baskets {
     expect (basket.verdict == "committed") == basket.is_complete()
     expect basket.verdict != "none" or basket.states.all((name, _) => not basket.is_stored(name))
     expect basket.tries > 0
     expect basket.parts.all((_, part) => not (part.has_customer or part.is_recovering))
-    rows.push("{order} {basket.verdict} {basket.heard}")
+    waited = basket.waited.map(wait => "{wait}") else "-"
+    rows.push("{order} {basket.verdict} {basket.heard} {basket.tries} {waited}")
   }
 
   rows.extend(["", "lot stock reserved"])
@@ -260,7 +263,20 @@ fn Audit.expect_tables(self) {
     rows.push("{lot} {stock} {sold}")
   }
 
+  rows.extend(["", "customer heard orders median wait longest wait"])
+  for heard in ["succeeded", "failed", "nothing"] {
+    group = @baskets.values().filter(basket => basket.heard == heard)
+    rows.push("{heard} {group.size} {wait_columns(group.filter_map(basket => basket.waited))}")
+  }
+
   expect @lines.map(line => line) == rows and @down.is_empty() and @retries.is_empty()
+}
+
+// The median is the shortest wait that at least half of them are within.
+fn wait_columns(waits: [Int]) -> Text {
+  covering = waits.filter(wait => 2 * waits.count(other => other <= wait) >= waits.size)
+  (some(middle), some(longest)) = (covering.min(), covering.max()) else return "- -"
+  "{middle} {longest}"
 }
 
 fn audited_trace(text: Str) -> Text {
@@ -368,4 +384,22 @@ test "an order that was recovered before it was placed isn't said to be sent" {
     at 0 recover rx1 via web
     """)
   expect trace.contains("100 ms  web already has a verdict on rx1, and sends nothing\n")
+}
+
+test median {
+  []           => none
+  [7]          => 7
+  [40, 20]     => 20
+  [9, 100, 10] => 10
+  [4, 1, 3, 2] => 2
+}
+
+test "a scenario with no orders has all three rows of waits" {
+  expect audited_trace("").ends_with("""
+    customer heard  orders  median wait  longest wait
+    succeeded            0            -             -
+    failed               0            -             -
+    nothing              0            -             -
+
+    """)
 }

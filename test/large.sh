@@ -6,6 +6,7 @@ set -eu
 awk '
   /^order +verdict/ { table = "orders"; next }
   /^lot +stock/ { table = "lots"; next }
+  /^customer heard +orders/ { table = "waits"; next }
   NF == 0 { next }
   table == "orders" {
     orders++
@@ -13,7 +14,8 @@ awk '
     if (($3 == "succeeded" && $2 != "committed") || ($3 == "failed" && $2 != "aborted")) wrong++
   }
   table == "lots" { lots++; if ($3 > $2) wrong++ }
-  END { exit !(orders == 50000 && lots == 5 && committed > 10000 && wrong == 0) }
+  table == "waits" { customers += $2 }
+  END { exit !(orders == 50000 && customers == orders && lots == 5 && committed > 10000 && wrong == 0) }
 ' out
 
 # The coordinator crashes, so a recovery has to check all 2,000 writes.
