@@ -50,6 +50,7 @@ Each line is a statement, and `#` starts a comment. Times are in milliseconds. A
 | `at TIME retry ORDER via NODE` | The customer gives the same order to NODE, which acts as if it were placed there. That can supply a lost write or record, but never one that's blocked or refused. |
 | `at TIME crash NODE for TIME` | NODE loses its memory but not its disk, and gets no packets until it restarts. |
 | `at TIME recover ORDER via NODE` | NODE takes the order for abandoned, rightly or not. Nodes also do this by themselves, on a timeout. |
+| `retry after TIME via NODE...` | Every customer who has heard nothing TIME after ordering retries, and goes on until they hear. TIME is 1 to 60000, and the wait doubles each time, up to 60000. The retries go round the list, from the node after the order's coordinator, or from the first if that isn't listed. |
 | `lose ORDER PACKET to NODE` | The first such packet is lost. |
 | `delay ORDER PACKET to NODE by TIME` | It arrives that much later. |
 | `repeat ORDER PACKET to NODE after TIME` | It arrives twice. |

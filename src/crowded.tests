@@ -5,6 +5,7 @@ import random
 const lots: List<Text> = ["aspirin", "insulin", "codeine"]
 const nodes: List<Text> = ["aspirin", "insulin", "codeine", "web"]
 const times: List<Text> = ["0", "0", "10", "20", "100", "110", "210", "410"]
+const waits: List<Text> = ["1", "10", "20", "100", "40000"]
 const packets: List<Text> = ["record", "w1", "check-record", "check-w1", "answer-w1", "verdict"]
 const networks: List<Text> = ["", "latency 0", "latency 100", "lose 30%", "repeat 50% after 0"]
 
@@ -53,4 +54,16 @@ pub fn retries(scenario: Str, seed: u64) -> Text {
   }
 
   text
+}
+
+// A line that has customers retry by themselves, at some of a scenario's nodes.
+pub fn retry_plan(scenario: Str, seed: u64) -> Text {
+  var rng = random.new(seed), names = List<Text>()
+  for line in scenario.lines() {
+    if line.words().list() is ["lot" | "node", name, ..] { names.push(name) }
+  }
+
+  rng.shuffle(edit names)
+  listed = names[..rng.between(1, names.size)].join(" ")
+  "\nretry after {pick(edit rng, waits)} via {listed}\n"
 }

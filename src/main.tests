@@ -86,13 +86,19 @@ test "bad input prints one message, and exits with 2" with scenarios {
   })
 }
 
-test "a retry that's timed before its order is refused" with scenarios {
+test "a retry that's timed before its order, or that has no wait, is refused" with scenarios {
   with_tool(() => {
     shop = "lot aspirin 10\nlot insulin 5\nnode web\nnode app\n"
     input = shop + "at 100 order rx1 via web aspirin 2\nat 99 retry rx1 via app\n"
     expect run_command("run -", input: input) == CommandResult {
       exit_code: 2,
       stderr: "lotcommit: line 6: a retry can't come before its order, and rx1 is placed at 100\n",
+    }
+
+    hasty = shop + "retry after 0 via web app\nat 0 order rx1 via web aspirin 2\n"
+    expect run_command("run -", input: hasty) == CommandResult {
+      exit_code: 2,
+      stderr: "lotcommit: line 5: the wait before a retry is a whole number from 1 to 60000, not `0`\n",
     }
   })
 }

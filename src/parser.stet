@@ -1,7 +1,8 @@
 // Reads a scenario from its text, which has one statement on each line. README.md lists them.
 import ./packet_names { names_for }
 import ./scenario {
-  Act, Cue, Fault, Latency, Machine, Millis, Mishap, Order, Risk, Scenario, Target,
+  Act, Cue, Fault, Latency, Machine, Millis, Mishap, Order, RetryPlan, Risk, Scenario, Target,
+  longest_customer_wait,
 }
 import ./writes { NodeId, Quantity, Transaction, Write }
 
@@ -25,6 +26,7 @@ table Statement | form: Str {
   repeat        | "`repeat ORDER PACKET to NODE after TIME` or `repeat N% after TIME`"
   latency       | "`latency TIME` or `latency TIME to TIME`"
   seed          | "`seed NUMBER`"
+  retry         | "`retry after TIME via NODE...`"
 }
 
 pub fn parse(text: Str) -> Scenario {
@@ -68,6 +70,7 @@ fn Parser.read(edit self, words: [Str]) {
         message: "a seed is a whole number from 0 to {u64.max_value()}, not `{seed}`",
       }
     }
+    ["retry", "after", wait, "via", _, ..] => @scenario.retry_plan = @retry_plan(wait, words[4..])
     [first, ..] => fail misuse(first)
   }
 }
@@ -124,6 +127,16 @@ fn Parser.add_order(edit self, name: Str, time: Millis, coordinator: NodeId, pai
   @transactions[name] = transaction
   @scenario.orders.push(Order { name, time, transaction, coordinator, writes: sent })
   transaction.number
+}
+
+fn Parser.retry_plan(self, wait: Str, names: [Str]) -> RetryPlan {
+  first_wait = number(wait, "the wait before a retry", least: 1, most: longest_customer_wait)
+  var nodes = Set<NodeId>()
+  for name in names {
+    if not nodes.add(@node(name)) { fail Problem { message: "`{name}` is listed twice" } }
+  }
+
+  RetryPlan { first_wait, nodes: nodes.keys() }
 }
 
 fn Parser.add_fault(edit self, target: Target, mishap: Mishap) {

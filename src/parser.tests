@@ -11,6 +11,7 @@ test "a scenario with every statement" {
     node web
     latency 5 to 20
     seed 7
+    retry after 60000 via web aspirin
     lose 99%
     delay 100% by 70
     repeat 3% after 80
@@ -43,6 +44,7 @@ test "a scenario with every statement" {
     Fault { target: Target { transaction, name: :write(2), to: 0 }, mishap: :delay(50) },
     Fault { target: Target { transaction, name: :answer_write(3), to: 2 }, mishap: :repeat(60) },
   ]
+  expect scenario.retry_plan == RetryPlan { first_wait: 60_000, nodes: [2, 0] }
   expect scenario.network == Network {
     seed: 7,
     latency: Latency { least: 5, most: 20 },
@@ -83,6 +85,12 @@ test problem_with {
   "at 1 recover rx2 via web"            => "no earlier line has an order named `rx2`"
   "at 1 retry rx2 via web"              => "no earlier line has an order named `rx2`"
   "at 1 retry rx1 via app"              => "no earlier line has a lot or node named `app`"
+  "retry after 1 via aspirin"           => "nothing"
+  "retry after 0 via web"               => "the wait before a retry is a whole number from 1 to 60000, not `0`"
+  "retry after 60001 via web"           => "the wait before a retry is a whole number from 1 to 60000, not `60001`"
+  "retry after 5 via"                   => "expected `retry after TIME via NODE...`"
+  "retry after 5 via web app"           => "no earlier line has a lot or node named `app`"
+  "retry after 5 via web aspirin web"   => "`web` is listed twice"
   "latency 9 to 3"                      => "the longest latency is a whole number from 9 to 4294967295, not `3`"
   "lose rx1 w2 to aspirin"              => "rx1 has no packet `w2`, only record, check-record, answer-record, verdict, w1, check-w1, answer-w1"
   "lose 100%"                           => "this percentage is a whole number from 0 to 99, not `100`"

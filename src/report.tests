@@ -24,6 +24,7 @@ data Basket {
   states: Map<Text, Text> = Map(),  // How the record and each write have to be described.
   parts: Map<Text, Part> = Map(),
   tries: Int = 0,
+  automatic_tries: Int = 0,
   verdict: Text = "none",
   heard: Text = "nothing",
   waited: Int? = none,
@@ -35,6 +36,8 @@ type Audit {
   baskets: Map<Text, Basket> = Map(),
   requests: Set<Text> = Set(),  // The time, order and node of each line that recovers.
   retries: List<Text> = [],     // The same for each line that retries, until it happens.
+  first_wait: Int? = none,      // These two are from the last `retry after` line.
+  retry_nodes: List<Text> = [],
   down: Set<Text> = Set(),
   now: Int = 0,
 }
@@ -97,6 +100,11 @@ fn Basket.decide(edit self, name: Str, is_check: Bool, unreserved: Int) {
 
 fn Audit.read_scenario(edit self, words: [Str]) {
   if words is ["lot", lot, stock] { @stocks[lot] = number_in(stock) }
+  if words is ["retry", "after", wait, "via", ..] {
+    @first_wait = number_in(wait)
+    @retry_nodes = words[4..].map(name => "{name}")
+  }
+
   ["at", time, verb, order, "via", node, ..] = words else return
   if verb == "recover" { @requests.add("{time} {order} {node}") }
   if verb == "retry" { @retries.push("{time} {order} {node}") }
@@ -155,11 +163,36 @@ fn Audit.read_first_try(edit self, order: Str, node: Str, event: Str) {
 }
 
 fn Audit.read_retry(edit self, order: Str, node: Str) {
-  asked = @retries.find("{@now} {order} {node}") else panic("no line asks for this retry")
-  _ = @retries.remove(asked)
+  match @retries.find("{@now} {order} {node}") {
+    some(asked) => _ = @retries.remove(asked)
+    none => @read_automatic_retry(order, node)
+  }
+
   expect @baskets[order].tries > 0
   line = @next_line()
   @read_try(order, node, line.strip_prefix("{@now} ms ") else panic("the node acts at once"))
+}
+
+// When the customer has to retry next, unless they hear first.
+fn Audit.retry_time(self, basket: Basket) -> Int? {
+  if basket.waited is not none { return none }
+  var wait = try @first_wait, time = basket.time
+  for _ in 0..=basket.automatic_tries {
+    time += wait
+    wait = min(2 * wait, 60_000)
+  }
+
+  time
+}
+
+fn Audit.read_automatic_retry(edit self, order: Str, node: Str) {
+  due = @baskets.keys().filter(name => @retry_time(@baskets[name]) == @now)
+  expect due.first() == order and not @retries.any(asked => asked.starts_with("{@now} "))
+
+  edit basket = @baskets[order]
+  basket.automatic_tries += 1
+  turn = (@retry_nodes.find(basket.coordinator) else -1) + basket.automatic_tries
+  expect node == @retry_nodes[turn % @retry_nodes.size]
 }
 
 // The event is what the node does about it.
@@ -234,6 +267,7 @@ fn Audit.read_evidence(edit self, order: Str) {
 }
 
 fn Audit.settle(edit self, order: Str, node: Str) {
+  expect @retry_time(@baskets[order]) is not some(time) or time >= @now
   edit basket = @baskets[order]
   has_customer = basket.part(node).has_customer
   basket.parts[node] = Part { held: basket.sold(node), has_verdict: true }
@@ -250,7 +284,7 @@ fn Audit.expect_tables(self) {
   for order, basket in @baskets {
     expect (basket.verdict == "committed") == basket.is_complete()
     expect basket.verdict != "none" or basket.states.all((name, _) => not basket.is_stored(name))
-    expect basket.tries > 0
+    expect basket.tries > 0 and (basket.heard != "nothing" or @first_wait is none)
     expect basket.parts.all((_, part) => not (part.has_customer or part.is_recovering))
     waited = basket.waited.map(wait => "{wait}") else "-"
     rows.push("{order} {basket.verdict} {basket.heard} {basket.tries} {waited}")
@@ -326,6 +360,14 @@ test "a report passes the audit when lots coordinate, and much happens at once" 
 test "a report passes the audit when customers retry" (seed: u64, is_crowded: Bool) {
   text = if is_crowded { crowded.draw(seed) } else { generator.generate(seed, 8, 3) }
   _ = audited_trace(text + crowded.retries(text, seed))
+}
+
+test "a report passes the audit when customers retry by themselves too" (
+  seed: u64,
+  is_crowded: Bool,
+) {
+  text = if is_crowded { crowded.draw(seed) } else { generator.generate(seed, 8, 3) }
+  _ = audited_trace(text + crowded.retry_plan(text, seed) + crowded.retries(text, seed))
 }
 
 // The packet that each line's fault is for, in a scenario or a report.

@@ -10,6 +10,7 @@ pub data Scenario {
   cues: List<Cue> = [],
   faults: List<Fault> = [],
   network: Network = Network {},
+  retry_plan: RetryPlan? = none,
 }
 
 // Each order's transaction has its position as its number, so no two orders share one. Its writes
@@ -40,6 +41,18 @@ pub type Act =
   | retry(order: Size, NodeId)
   | crash(NodeId, downtime: Millis)
   | recover(NodeId, Transaction)
+
+pub const longest_customer_wait = 60_000
+pub type CustomerWait = Millis where 1 <= it <= longest_customer_wait
+
+// How every customer who has heard nothing retries.
+pub data RetryPlan { first_wait: CustomerWait, nodes: List<NodeId> } where not nodes.is_empty()
+
+// Where a customer goes after trying this node, which needn't be listed.
+pub fn RetryPlan.node_after(self, tried: NodeId) -> NodeId {
+  at = @nodes.find(tried) else return @nodes[0]
+  @nodes[(at + 1) % @nodes.size]
+}
 
 // A delay adds to the latency. A repeat's copy arrives that long after the packet itself.
 pub type Mishap = loss | delay(Millis) | repeat(Millis)

@@ -4,7 +4,9 @@ import random
 import ./cluster { Cluster, idle_lots_are_right }
 import ./evidence { Finding }
 import ./packet_names { PacketName }
-import ./scenario { Act, Millis, Mishap, Network, Scenario, Target }
+import ./scenario {
+  Act, CustomerWait, Millis, Mishap, Network, Scenario, Target, longest_customer_wait,
+}
 import ./writes { NodeId, Transaction }
 
 // A `position` is a place in the cluster's history.
@@ -33,6 +35,8 @@ type Task =
   | cue(Act)
   | arrival(position: Size)
   | alarm(NodeId, Transaction)
+  // A customer's wait is over. Of their tries, this follows only the order and the automatic ones.
+  | impatience(order: Size, last_tried: NodeId, waited: CustomerWait)
 
 type Appointment { time: Int, serial: Size, task: Task }
 
@@ -54,6 +58,7 @@ type Simulation {
   now: Int = 0,
   timeline: List<Entry> = [],
   committed: Set<Transaction> = Set(),
+  answered: Set<Size> = Set(),  // The orders whose customers have heard a verdict.
 }
   claim @scenario.is_numbered() and has_only_orders_of(@cluster, @scenario)
   claim has_stock_of(@cluster, @scenario)
@@ -126,6 +131,12 @@ pub fn run(scenario: Scenario) -> Run {
   }
 
   for cue in scenario.cues { _ = simulation.schedule(cue.time, :cue(cue.act)) }
+  if scenario.retry_plan is some(plan) {
+    for number, order in scenario.orders {
+      task = Task.impatience(number, order.coordinator, plan.first_wait)
+      _ = simulation.schedule(Int(order.time) + plan.first_wait, task)
+    }
+  }
 
   while simulation.agenda.pop(is_before) is some(appointment) {
     invariant simulation.is_on_watch(simulation.agenda.items(), simulation.cluster.history.size)
@@ -157,6 +168,8 @@ fn rank(task: Task) -> Int {
     :loopback(_) => 0
     :restart(_) => 1
     :cue(_) | :arrival(_) | :alarm(_, _) => 2
+    // These go by their `order` lines, however long ago each was scheduled.
+    :impatience(order, _, _) => 3 + order
   }
 }
 
@@ -186,6 +199,7 @@ fn Simulation.keep(edit self, appointment: Appointment) {
     :cue(:crash(node, downtime)) => @crash(node, downtime)
     :cue(:recover(node, transaction)) => @suspect(node, transaction)
     :loopback(position) | :arrival(position) => @deliver(position)
+    :impatience(order, last_tried, waited) => @retry_if_unanswered(order, last_tried, waited)
     // A restart or an alarm is stale if a later one has taken its place.
     :restart(node) => if @hosts[node].restart_serial == appointment.serial { @restart(node) }
     :alarm(node, transaction) => if @hosts[node].alarm_serials.get(transaction)
@@ -216,6 +230,21 @@ fn Simulation.place(edit self, number: Size, node: NodeId) {
 fn Simulation.retry(edit self, number: Size, node: NodeId) {
   @note(:retried(number, node))
   @place(number, node)
+}
+
+fn Simulation.retry_if_unanswered(
+  edit self,
+  number: Size,
+  last_tried: NodeId,
+  waited: CustomerWait,
+) {
+  if @answered.has(number) { return }
+
+  plan = @scenario.retry_plan else panic("only a plan makes a customer impatient")
+  node = plan.node_after(last_tried)
+  wait = min(waited * 2, longest_customer_wait)
+  _ = @schedule(wait, :impatience(number, node, wait))
+  @retry(number, node)
 }
 
 fn Simulation.crash(edit self, node: NodeId, downtime: Millis) {
@@ -283,7 +312,11 @@ fn Simulation.carry_out(edit self, position: Size) {
       serial = @schedule(wait.ms(), :alarm(node, transaction))
       @hosts[node].alarm_serials[transaction] = serial
     }
-    :decide(_) | :tell_customer(_) => @note(:acted(position))
+    :decide(_) => @note(:acted(position))
+    :tell_customer(_) => {
+      @answered.add(transaction.number)
+      @note(:acted(position))
+    }
   }
 }
 

@@ -249,3 +249,70 @@ test "a retry starts a node's 100 ms afresh, whatever it was waiting for" {
   played = run_shop("at 5 crash insulin for 300\nat 90 retry rx1 via {node}")
   expect played.times_of(event => event is :began_recovery(_, _)) == times
 }
+
+// The time, the order and the node of each retry.
+fn Run.retries(self) -> List<(Int, Int, Int)> {
+  @timeline.filter_map(entry => {
+    :retried(order, node) = entry.event else return none
+    (entry.time, Int(order), Int(node))
+  })
+}
+
+test "automatic retries double their wait, and go round the list from the coordinator" {
+  (list, nodes) = each(
+    ("aspirin web app", [3, 0, 2]),
+    ("app aspirin web", [3, 0, 2]),
+    ("insulin app", [1, 3, 1]),
+    ("web", [2, 2, 2]),
+  )
+  played = run_shop("latency 200\nretry after 50 via {list}")
+  expect played.retries()[..3] == [(50, 0, nodes[0]), (150, 0, nodes[1]), (350, 0, nodes[2])]
+}
+
+test "an answer in the same millisecond prevents an automatic retry" {
+  expect run_shop("retry after 20 via app").retries() == []
+  expect run_shop("retry after 19 via app").retries() == [(19, 0, 3)]
+}
+
+test "an answer to an `at` retry ends the automatic ones" {
+  played = run_shop("at 5 crash web for 10\nretry after 50 via app\nat 30 retry rx1 via aspirin")
+  expect played.retries() == [(30, 0, 0)] and played.answers() == [(50, :committed)]
+}
+
+test "automatic retries in one millisecond go by their `order` lines, not by who's waited longest" {
+  played = run_shop("""
+    at 100 crash app for 1000
+    at 200 order rx2 via app aspirin 1
+    at 100 order rx3 via app aspirin 1
+    at 200 order rx4 via app aspirin 1
+    retry after 50 via app
+    """)
+  expect played.retries().filter(retry => retry.0 == 250) == [(250, 1, 3), (250, 2, 3), (250, 3, 3)]
+}
+
+test "an automatic retry waits for all that an earlier one sets off in its millisecond" {
+  played = run_shop("""
+    latency 0
+    at 10 crash app for 20
+    at 10 order rx2 via app aspirin 1
+    at 10 order rx3 via app aspirin 1
+    retry after 50 via web
+    """)
+  steps = played.timeline.filter_map(entry => match entry.event {
+    :retried(order, _) => some("{entry.time}: retry {order}")
+    :became_committed(transaction) => some("{entry.time}: commit {transaction.number}")
+    else => none
+  })
+
+  expect steps == ["0: commit 0", "60: retry 1", "60: commit 1", "60: retry 2", "60: commit 2"]
+}
+
+test "automatic retries outlast a day's outage, at the latest time that an order can have" {
+  played = run_shop("""
+    at 4294967295 crash app for 86400000
+    at 4294967295 order rx2 via app aspirin 1
+    retry after 60000 via app
+    """)
+  expect played.retries().size == 1440 and played.reserved() == [3, 3]
+  expect played.answers() == [(20, :committed), (4294967295 + 86_400_020, :committed)]
+}
