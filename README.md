@@ -11,9 +11,10 @@ This program has the rules that each node follows, a simulated network, and a co
     stet build -o tmp/lotcommit
     tmp/lotcommit run scenarios/earlier-write.txt
     tmp/lotcommit random --seed 7 --orders 20 --lots 4
+    tmp/lotcommit random --seed 7 --orders 20 --lots 4 --retry 50
     tmp/lotcommit random --seed 7 --scenario | tmp/lotcommit run - --trace
 
-`run` plays a scenario, and `random` makes one up. `--trace` prints every packet too, and `--scenario` prints the made-up scenario in place of playing it. The exit code is 0 whatever the verdicts are, 2 for a wrong option or scenario, 3 if output was lost, 102 if memory was refused, and 141 if the reader went away, as with `| head`.
+`run` plays a scenario, and `random` makes one up. `--trace` prints every packet too, and `--scenario` prints the made-up scenario in place of playing it. `--retry TIME` adds `retry after TIME via web app` to that scenario. The exit code is 0 whatever the verdicts are, 2 for a wrong option or scenario, 3 if output was lost, 102 if memory was refused, and 141 if the reader went away, as with `| head`.
 
 In scenarios/earlier-write.txt, the customer changes 1 insulin to 3, the coordinator crashes, and the changed write is late:
 

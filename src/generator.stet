@@ -1,5 +1,6 @@
 // Makes up a scenario of a bad day. It's text, so that it can be saved, edited and played again.
 import random
+import ./scenario { CustomerWait }
 
 pub type LotCount = u32 where it >= 1
 
@@ -12,7 +13,12 @@ pub type OrderCount = u32 where it <= 25_000_000, "a scenario has time for at mo
 
 expect OrderCount.of(25_000_000) is not none and OrderCount.of(25_000_001) is none
 
-pub fn generate(seed: u64, order_count: OrderCount, lot_count: LotCount) -> Text {
+pub fn generate(
+  seed: u64,
+  order_count: OrderCount,
+  lot_count: LotCount,
+  retry_wait: CustomerWait? = none,
+) -> Text {
   var rng = random.new(seed), text = "seed {seed}\n"
   text.add("latency 5 to 20\nlose 4%\ndelay 8% by 1000\nrepeat 4% after 1000\n\n")
 
@@ -21,6 +27,10 @@ pub fn generate(seed: u64, order_count: OrderCount, lot_count: LotCount) -> Text
   share = 4 * Int(order_count) / lot_count + 5
   for lot in lots { text.add("lot {lot} {rng.between(share / 2, share)}\n") }
   for coordinator in coordinators { text.add("node {coordinator}\n") }
+  if retry_wait is some(wait) {
+    text.add("retry after {wait} via {coordinators.join(" ")}\n")
+  }
+
   text.add("\n")
 
   nodes = lots + coordinators

@@ -5,6 +5,7 @@ import system
 import ./generator
 import ./parser
 import ./report
+import ./scenario { CustomerWait }
 import ./simulation
 
 // Simulates pharmacy stock transactions that commit in one round, through crashes and late packets.
@@ -20,12 +21,13 @@ data RandomOptions {
   seed: u64 = 1,                     // the same seed gives the same run
   orders: generator.OrderCount = 8,  // how many orders are placed
   lots: generator.LotCount = 3,      // how many lots there are
+  retry: CustomerWait?,              // customers who hear nothing for TIME ms retry
   trace: Bool,                       // print every packet too
   scenario: Bool,                    // print the scenario, and don't play it
 }
 
 Command is cli.Cli
-RandomOptions is cli.Cli
+RandomOptions is cli.Cli { retry as "--retry TIME" }
 RunOptions is cli.Cli
 
 // Each holds the message for the user.
@@ -48,7 +50,7 @@ fn obey(command: Command) {
   output = match command {
     :run(file, options) => play(read_scenario(file), options.trace)
     :random(options) => {
-      text = generator.generate(options.seed, options.orders, options.lots)
+      text = generator.generate(options.seed, options.orders, options.lots, options.retry)
       if options.scenario { text } else { play(text, options.trace) }
     }
   }

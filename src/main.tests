@@ -54,6 +54,41 @@ test "a random scenario can be saved, and plays the same again" with scenarios {
   })
 }
 
+test "--retry adds one line to a random scenario" with scenarios {
+  with_tool(() => {
+    command = "random --seed 7 --orders 2 --lots 2"
+    saved = run_command("{command} --retry 50 --scenario").stdout
+    expect saved == """
+      seed 7
+      latency 5 to 20
+      lose 4%
+      delay 8% by 1000
+      repeat 4% after 1000
+
+      lot aspirin 8
+      lot insulin 5
+      node web
+      node app
+      retry after 50 via web app
+
+      at 125 order rx1 via app insulin 1 aspirin 3 aspirin 3 insulin 5
+      at 188 order rx2 via web aspirin 1 insulin 4
+      at 197 crash web for 230
+
+      """
+    expect run_command("{command} --scenario").stdout
+      == saved.replace("retry after 50 via web app\n", "")
+    expect run_command("{command} --retry 50") == run_command("run -", input: saved)
+  })
+}
+
+test "--retry takes a wait from 1 to 60000" with scenarios {
+  (wait, exit_code) = each((0, 2), (1, 0), (60_000, 0), (60_001, 2))
+  with_tool(() => {
+    expect run_command("random --orders 1 --retry {wait}").exit_code == exit_code
+  })
+}
+
 test "a fault that never happens is pointed out" with scenarios {
   with_tool(() => {
     input = "lot aspirin 1\nnode web\nat 0 order rx1 via web aspirin 1\nlose rx1 w1 to web"

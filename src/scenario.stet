@@ -43,7 +43,7 @@ pub type Act =
   | recover(NodeId, Transaction)
 
 pub const longest_customer_wait = 60_000
-pub type CustomerWait = Millis where 1 <= it <= longest_customer_wait
+pub type CustomerWait = Int where 1 <= it <= longest_customer_wait
 
 // How every customer who has heard nothing retries.
 pub data RetryPlan { first_wait: CustomerWait, nodes: List<NodeId> } where not nodes.is_empty()

@@ -1,22 +1,35 @@
 #!/bin/sh
-# Plays a long random day and one very wide order through the built program, $PROGRAM.
+# Plays a long random day, with and without retries, and one very wide order through the built
+# program, $PROGRAM.
 set -eu
 
-"$PROGRAM" random --orders 50000 --lots 5 > out
-awk '
-  /^order +verdict/ { table = "orders"; next }
-  /^lot +stock/ { table = "lots"; next }
-  /^customer heard +orders/ { table = "waits"; next }
-  NF == 0 { next }
-  table == "orders" {
-    orders++
-    if ($2 == "committed") committed++
-    if (($3 == "succeeded" && $2 != "committed") || ($3 == "failed" && $2 != "aborted")) wrong++
-  }
-  table == "lots" { lots++; if ($3 > $2) wrong++ }
-  table == "waits" { customers += $2 }
-  END { exit !(orders == 50000 && customers == orders && lots == 5 && committed > 10000 && wrong == 0) }
-' out
+# Takes more options for the day, and prints how many customers heard nothing.
+unanswered() {
+  "$PROGRAM" random --orders 50000 --lots 5 "$@" > out || return 1
+  awk '
+    /^order +verdict/ { table = "orders"; next }
+    /^lot +stock/ { table = "lots"; next }
+    /^customer heard +orders/ { table = "waits"; next }
+    NF == 0 { next }
+    table == "orders" {
+      orders++
+      if ($2 == "committed") committed++
+      if ($3 == "nothing") unanswered++
+      if (($3 == "succeeded" && $2 != "committed") || ($3 == "failed" && $2 != "aborted")) wrong++
+    }
+    table == "lots" { lots++; if ($3 > $2) wrong++ }
+    table == "waits" { customers += $2 }
+    END {
+      print unanswered + 0
+      exit !(orders == 50000 && customers == orders && lots == 5 && committed > 10000 && wrong == 0)
+    }
+  ' out
+}
+
+without_retries=$(unanswered)
+with_retries=$(unanswered --retry 50)
+[ "$without_retries" -gt 0 ]
+[ "$with_retries" = 0 ]
 
 # The coordinator crashes, so a recovery has to check all 2,000 writes.
 awk 'BEGIN {
