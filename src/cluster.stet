@@ -50,6 +50,21 @@ pub type Cluster {
     }
   }
 
+  // **True writes.** Every write that's sent or stored is one of its customer's, on any try.
+  claim every action in @history {
+    action.effect is not :send(_, :write(write)) or is_asked_for(@orders, action.transaction, write)
+  }
+
+  claim every node in @nodes {
+    every transaction: Transaction {
+      every write: Write {
+        if node.lot.fate(transaction, write) == :stored {
+          write.lot == node.id and is_asked_for(@orders, transaction, write)
+        }
+      }
+    }
+  }
+
   claim every node in @nodes { node.is_prompt() }
 
   // **Blocked for good.** Nothing that's stored or blocked ever changes.
@@ -96,6 +111,10 @@ spec fn Action.verdict(self) -> Verdict? {
 
 spec fn is_ordered(orders: Orders, transaction: Transaction, listing: Listing) -> Bool {
   orders.get(transaction) is some(sent) and listing.stands_for(sent)
+}
+
+spec fn is_asked_for(orders: Orders, transaction: Transaction, write: Write) -> Bool {
+  orders.get(transaction) is some(sent) and sent.has(write)
 }
 
 spec fn staged_listing(nodes: [Node], transaction: Transaction) -> Listing? {
@@ -193,6 +212,7 @@ fn Cluster.step(edit self, node: NodeId, transaction: Transaction, input: Input)
   proved require input is not :order(sent) or @orders.get(transaction) == sent
   proved require input is not :packet(_, :stage(listing))
     or is_ordered(@orders, transaction, listing)
+  proved require input is not :packet(_, :write(write)) or is_asked_for(@orders, transaction, write)
 
   effects = @nodes[node].step(transaction, input)
   @history.append(effects.map(effect => Action { node, transaction, effect }))
@@ -252,6 +272,17 @@ pub proof fn commits_keep_their_stock(cluster: Cluster, transaction: Transaction
 
     prove verdict.outcome is :committed
   }
+}
+
+// **A retry reserves nothing twice.** At any time, however often and wherever an order was placed,
+// a lot holds nothing for it, or just one of the quantities that it asks of that lot.
+pub proof fn orders_reserve_once(cluster: Cluster, transaction: Transaction, lot: NodeId) {
+  require lot < cluster.nodes.size
+
+  spec held = cluster.nodes[lot].lot.held(transaction)
+  claim held == 0
+    or (cluster.orders.get(transaction) is some(sent)
+      and any write in sent { write.lot == lot and write.quantity == held })
 }
 
 // **Success means what the customer asked for.** Each lot holds the last quantity that the order

@@ -8,8 +8,16 @@ type Account { fates: Map<Write, Fate> = Map(), held: Quantity = 0, is_settled: 
   claim @is_settled
     or every write, fate in @fates { fate is not :stored or write.quantity <= @held }
 
+  // **At most once.** What's held is one write's quantity, however often that write arrives.
+  claim @held == 0 or has_stored(@fates, @held)
+
   // **True reasons.** The reason that a write was blocked for stays true, whatever arrives later.
   claim every write, fate in @fates { fate is not :blocked(reason) or @bears_out(write, reason) }
+
+spec fn has_stored(fates: Map<Write, Fate>, quantity: Quantity) -> Bool {
+  opaque
+  any write, fate in fates { fate is :stored and write.quantity == quantity }
+}
 
 spec fn Account.bears_out(self, write: Write, reason: Reason) -> Bool {
   match reason {
@@ -99,12 +107,14 @@ pub fn Lot.store(edit self, transaction: Transaction, write: Write) -> Fate {
   // A write replaces the transaction's earlier ones, so it may use what they hold.
   for_others = @reserved - account.held
   fate = account.fate_on_arrival(write, free: @stock - for_others)
+  account.fates[write] = fate
+  prove account.held == 0 or has_stored(account.fates, account.held)
   if fate is :stored {
+    prove has_stored(account.fates, write.quantity)
     account.held = max(account.held, write.quantity)
     @reserved = for_others + account.held
   }
 
-  account.fates[write] = fate
   fate
 }
 
