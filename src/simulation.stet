@@ -62,6 +62,7 @@ type Simulation {
 }
   claim @scenario.is_numbered() and has_only_orders_of(@cluster, @scenario)
   claim has_stock_of(@cluster, @scenario)
+  claim every order in @answered { has_heard(@cluster, order) }
 
 // **No overselling,** by the stock that the scenario gives, and not just the lot's own idea of it.
 pub spec fn has_stock_of(cluster: Cluster, scenario: Scenario) -> Bool {
@@ -77,6 +78,25 @@ pub spec fn has_only_orders_of(cluster: Cluster, scenario: Scenario) -> Bool {
       or (transaction.number < scenario.orders.size
         and scenario.orders[transaction.number].writes == sent)
   }
+}
+
+// Whether some node has told this order's customer a verdict.
+pub spec fn has_heard(cluster: Cluster, order: Int) -> Bool {
+  any action in cluster.history {
+    action.transaction.number == order and action.effect is :tell_customer(_)
+  }
+}
+
+spec fn will_retry(agenda: [Appointment], order: Int) -> Bool {
+  any appointment in agenda {
+    appointment.task is :impatience(waiting, _, _) and waiting == order
+  }
+}
+
+// Whether every customer who's meant to retry has an answer, or a retry to come.
+spec fn Simulation.nobody_gives_up(self, agenda: [Appointment]) -> Bool {
+  @scenario.retry_plan is none
+    or every order in 0..@scenario.orders.size { @answered.has(order) or will_retry(agenda, order) }
 }
 
 spec fn is_booked(agenda: [Appointment], serial: Size?, task: Task) -> Bool {
@@ -118,6 +138,11 @@ pub fn run(scenario: Scenario) -> Run {
     every transaction: Transaction { not node.has_customer(transaction) }
   }
 
+  // **Everyone hears,** if they retry automatically.
+  claim if scenario.retry_plan is not none {
+    every order in 0..scenario.orders.size { has_heard(result.cluster, order) }
+  }
+
   var simulation = Simulation {
     scenario,
     cluster: Cluster.new(scenario.nodes.map(node => node.stock else 0)),
@@ -133,6 +158,8 @@ pub fn run(scenario: Scenario) -> Run {
   for cue in scenario.cues { _ = simulation.schedule(cue.time, :cue(cue.act)) }
   if scenario.retry_plan is some(plan) {
     for number, order in scenario.orders {
+      invariant every earlier in 0..number { will_retry(simulation.agenda.items(), earlier) }
+
       task = Task.impatience(number, order.coordinator, plan.first_wait)
       _ = simulation.schedule(Int(order.time) + plan.first_wait, task)
     }
@@ -140,6 +167,7 @@ pub fn run(scenario: Scenario) -> Run {
 
   while simulation.agenda.pop(is_before) is some(appointment) {
     invariant simulation.is_on_watch(simulation.agenda.items(), simulation.cluster.history.size)
+    invariant simulation.nobody_gives_up(simulation.agenda.items())
 
     simulation.keep(appointment)
   }
@@ -150,6 +178,16 @@ pub fn run(scenario: Scenario) -> Run {
     }
   } by {
     idle_lots_are_right(simulation.cluster, transaction, lot)
+  }
+
+  // No retry is left on the agenda, so everyone has an answer.
+  prove identical(simulation.scenario, scenario)
+  prove if scenario.retry_plan is not none {
+    every order in 0..scenario.orders.size { simulation.answered.has(order) }
+  }
+
+  prove if scenario.retry_plan is not none {
+    every order in 0..scenario.orders.size { has_heard(simulation.cluster, order) }
   }
 
   var unused_faults = List<Target>()
@@ -189,7 +227,9 @@ fn Simulation.is_down(self, node: NodeId) -> Bool { @hosts[node].restart_serial 
 
 fn Simulation.keep(edit self, appointment: Appointment) {
   proved require @is_on_watch(@agenda.items() + [appointment], @cluster.history.size)
+  proved require @nobody_gives_up(@agenda.items() + [appointment])
   claim @is_on_watch(@agenda.items(), @cluster.history.size)
+  claim @nobody_gives_up(@agenda.items())
 
   @now = appointment.time
   first_new = @cluster.history.size
@@ -211,6 +251,7 @@ fn Simulation.keep(edit self, appointment: Appointment) {
 
   for position in first_new..@cluster.history.size {
     invariant @is_on_watch(@agenda.items(), position)
+    invariant @nobody_gives_up(@agenda.items())
 
     @carry_out(position)
   }
@@ -300,7 +341,9 @@ fn Simulation.deliver(edit self, position: Size) {
 
 fn Simulation.carry_out(edit self, position: Size) {
   proved require @is_on_watch(@agenda.items(), position)
+  proved require @nobody_gives_up(@agenda.items())
   claim @is_on_watch(@agenda.items(), position + 1)
+  claim @nobody_gives_up(@agenda.items())
 
   node = @cluster.history[position].node
   transaction = @cluster.history[position].transaction
