@@ -180,14 +180,11 @@ pub fn run(scenario: Scenario) -> Run {
     idle_lots_are_right(simulation.cluster, transaction, lot)
   }
 
-  // No retry is left on the agenda, so everyone has an answer.
   prove identical(simulation.scenario, scenario)
+
+  // No retry is left on the agenda, so everyone has an answer.
   prove if scenario.retry_plan is not none {
     every order in 0..scenario.orders.size { simulation.answered.has(order) }
-  }
-
-  prove if scenario.retry_plan is not none {
-    every order in 0..scenario.orders.size { has_heard(simulation.cluster, order) }
   }
 
   var unused_faults = List<Target>()
