@@ -71,11 +71,13 @@ pub spec fn has_stock_of(cluster: Cluster, scenario: Scenario) -> Bool {
   }
 }
 
-// Whether every order that the cluster was given is one of the scenario's, unchanged.
+// Whether every order that the cluster was given is one of the scenario's, unchanged. So a retry
+// can't make a second transaction of it.
 pub spec fn has_only_orders_of(cluster: Cluster, scenario: Scenario) -> Bool {
   every transaction: Transaction {
     cluster.orders.get(transaction) is not some(sent)
       or (transaction.number < scenario.orders.size
+        and scenario.orders[transaction.number].transaction == transaction
         and scenario.orders[transaction.number].writes == sent)
   }
 }
