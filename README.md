@@ -4,6 +4,8 @@ A pharmacy order reserves stock from several lots, each on its own node. The coo
 
 A node that finds an order abandoned *recovers* it. It reads the record and checks each listed write. A check that finds its write missing blocks that write for good, so the verdict can't be overturned by a late packet.
 
+A customer who hears nothing can *retry*, at any node. That node sends the same record and writes under the same names, so nothing is reserved twice.
+
 This program has the rules that each node follows, a simulated network, and a command that plays crashes and late packets on them and prints each verdict's evidence.
 
 ## Running it
@@ -61,16 +63,17 @@ Each line is a statement, and `#` starts a comment. Times are in milliseconds. A
 
 A PACKET is `record`, a write such as `w2`, one of those after `check-` or `answer-`, or `verdict`.
 
-A run is kept in memory. 100,000 random orders take about a second and 650 MB, and a million take 14 seconds and 6 GB. An order's cost grows with the square of its lots, above all when every one of them recovers it: one order of 2,000 lots, with one of them down for a second, takes 7 seconds and 3 GB.
+A run is kept in memory. 100,000 random orders take about a second and 650 MB, and a million take 14 seconds and 6 GB. Each retry that's sent costs about as much as an order. So with `--retry 50`, 100,000 take 2 seconds and 900 MB, and a million take 23 seconds and 8.5 GB. With `--retry 1`, 100,000 take 4 seconds and 1.8 GB. An order's cost grows with the square of its lots, above all when every one of them recovers it: one order of 2,000 lots, with one of them down for a second, takes 7 seconds and 3 GB.
 
 ## What's proved
 
-These hold for any number of nodes and orders, however packets are delayed, reordered, repeated or lost, and whenever nodes crash or start recoveries. The model takes it that a node handles one packet as a single step, that its disk survives a crash, and that no packet is forged or damaged.
+These hold for any number of nodes and orders, however packets are delayed, reordered, repeated or lost, and whenever nodes crash or start recoveries, or customers retry. The model takes it that a node handles one packet as a single step, that its disk survives a crash, and that no packet is forged or damaged.
 
 - **Success is final.** All the verdicts that nodes reach, keep, send or tell a customer about one order are the same.
+- **A retry reserves nothing twice.** Every try of an order is the same transaction, with the same writes. At any time, a lot holds nothing for it, or just one of the quantities that it asks of that lot.
 - **Success means what the customer asked for.** If a customer is told that an order succeeded, each lot holds at least the order's last quantity for it, and just that once the lot has the verdict. A coordinator that has no verdict yet sends all of the order's writes and no others, with a record that lists just the last one to each lot.
 - **A verdict is "committed" just when the record and every write that it lists are stored,** and that's still so at every later time.
-- **What was found missing never lands,** and what was stored stays stored.
+- **What was found missing never lands,** even by a retry, and what was stored stays stored.
 - **No earlier write stands in.** A check answers "stored" only if that very write of that very order is stored. Only a write's own packet stores it, and no two writes of an order share a number.
 - **No write or record is ignored.** One that arrives is stored or refused, and gets a reply. Only a check finds one missing.
 - **A lot never has more reserved than the stock that the scenario gives it,** counting all that it holds for every order. From the moment that an order is committed, each of its lots holds at least the listed quantity for it. Once a lot has the verdict, it holds exactly that, or nothing if the order is aborted.
@@ -79,6 +82,7 @@ These hold for any number of nodes and orders, however packets are delayed, reor
 - **Stock that's held for an undecided order isn't forgotten.** In a simulation, its lot always has an alarm or a restart to come. No node sets an alarm for more than a minute.
 - **A recovery can't stall.** Suppose that a node's alarm rings twice, and each time its checks and their replies get through. Unless that node crashes meanwhile, it then has the verdict, whatever else happens. What counts as getting through is spelled out in src/progress.stet, and a test shows that it can be met.
 - **No customer is dropped.** Unless it crashes, a coordinator keeps a waiting customer in mind until it tells them the verdict. When a run ends, it has none left waiting.
+- **With automatic retries, everyone hears.** When a run ends, some node has told each order's customer the verdict.
 - **When a run ends, no stock is left held.** Each lot holds the customer's last quantity for a committed order, and nothing for any other.
 
 The proofs begin with a scenario's lots and orders as they were read, and end with the nodes' state and what they did. They cover the calls that return, so they don't rule out a panic, except that a commit never tells a lot to keep a write that it lacks.
@@ -86,9 +90,9 @@ The proofs begin with a scenario's lots and orders as they were read, and end wi
 ## What's only tested
 
 - That a run ends at all, which under random loss depends on chance, and that an order takes one round trip if nothing goes wrong.
-- That each of a scenario's orders is placed, and that what a coordinator tells its customer reaches the report.
-- Reading scenarios, and the simulation's timing: when packets arrive and alarms ring, and how often chance strikes.
-- The printed report. Tests audit the traces of random runs, including ones where lots coordinate and much happens at once, line by line, against a plain model of the lots that's fed the packets that the trace says arrived.
+- That each of a scenario's orders and retries is placed, that a node answers just once for all the tries that it's holding, and that what it tells a customer reaches the report.
+- Reading scenarios, and the simulation's timing: when packets arrive and alarms ring, when and where automatic retries go, and how often chance strikes.
+- The printed report, with its counts of tries and its waits. Tests audit the traces of random runs, including ones where lots coordinate, customers retry and much happens at once, line by line, against a plain model of the lots that's fed the packets that the trace says arrived.
 
 ## The code
 
@@ -101,4 +105,4 @@ The proofs begin with a scenario's lots and orders as they were read, and end wi
 | cluster | The nodes on a network that may do anything, and the proofs about all of them together |
 | progress | A part of cluster, with the proof that a recovery can't stall. The command doesn't run it |
 | scenario, parser, packet_names, generator | Scenarios, and reading and making them up |
-| simulation, report, main | Playing a scenario, with the proof that it leaves no stock held, and printing what happened |
+| simulation, report, main | Playing a scenario, with the proofs that it leaves no stock held and no retrying customer unanswered, and printing what happened |
