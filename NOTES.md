@@ -15,6 +15,8 @@ None.
 9. However often and wherever I retry, my order reserves its stock at most once, and every answer that I get is the same and true.
 10. With automatic retries, every customer has heard a verdict when the run ends.
 11. A retry never lands a write or record that was found missing.
+12. Once my coordinator has heard that a lot can't fill my order, I'm told in that millisecond, even if the record's keeper is down.
+13. Each lot that gets that verdict frees the order's stock at once.
 
 ## Other rules
 - An earlier write comes from naming a lot twice in an order. Another order's write to the lot doesn't stand in either.
@@ -30,6 +32,10 @@ None.
 - Only a retry sends a lost write or record again. Unless that arrives before a recovery's check, the loss of the record or a listed write aborts the order. A recovery repeats its unanswered checks after 100 ms, and then doubles the wait, up to a minute.
 - A `recover` line does nothing, and prints nothing, at a node that has the verdict. A node that crashes forgets its recoveries, and goes back only to the orders that it has stored a part of.
 - One blocked write is enough for an abort, so the evidence may show "no answer yet" for others.
+- A coordinator that has no answer about the record aborts as soon as it hears that a write is refused or was found missing, and sends the verdict to the order's other lots. Its evidence begins "no answer yet, but lists". A coordinator is any node that took the order or a retry and hasn't crashed since, recovering or not. Every other node has to read the record first.
+- Only a listed write counts for that. If an earlier write to the same lot is turned away, the order can still commit, so failing it would break rules 1 and 2.
+- A node that has already heard of such a write when it takes a try sends the order, and then aborts at once, before even its packets to itself arrive. A node keeps the answers that it hears only while it's coordinating, recovering or has stored a part of the order, and a crash loses them.
+- A recovery checks no write until it has read the record, even at a coordinator. So if a lot's refusal is lost while the keeper is down, the customer waits for the keeper or a retry.
 - Beside a write that was found missing, the report names the order's latest earlier write that the lot has stored, if there is one.
 - A write that's refused for want of stock is refused for good, even if a retry comes when there's stock again, and aborts its order if it's listed.
 - Until a lot has the verdict, it holds the largest quantity that it has stored for the order. An earlier write that arrives after a later one was stored or blocked is refused.
