@@ -1,6 +1,6 @@
 // The commit rule. A coordinator and a recovery both gather findings until they add up to a
 // verdict.
-import ./writes { Fate, NodeId, Record, Write }
+import ./writes { Fate, Listing, NodeId, Record, Write }
 
 // A node's word on something that it has decided for good.
 pub type Finding = record(Record) | write(Write, Fate)
@@ -8,7 +8,11 @@ pub type Finding = record(Record) | write(Write, Fate)
 pub type Outcome = committed | aborted
 
 // The findings that someone has gathered about one transaction.
-pub data Evidence { record: Record? = none, fates: Map<Write, Fate> = Map() }
+pub data Evidence {
+  record: Record? = none,
+  sent_listing: Listing? = none,  // What a coordinator put in a record that has no answer yet.
+  fates: Map<Write, Fate> = Map(),
+}
 
 pub spec fn Evidence.cites(self, finding: Finding) -> Bool {
   match finding {
@@ -19,36 +23,48 @@ pub spec fn Evidence.cites(self, finding: Finding) -> Bool {
 
 pub fn Evidence.add(edit self, finding: Finding) {
   match finding {
-    :record(record) => @record = record
+    :record(record) => {
+      @record = record
+      @sent_listing = none
+    }
     :write(write, fate) => @fates[write] = fate
   }
 }
 
 // Silence shows nothing. An abort needs something that is blocked, and so can never be stored.
+// Every try sends the same record, so if a write in it is blocked, the record's fate can't matter.
 pub spec fn Evidence.shows(self, outcome: Outcome) -> Bool {
   match @record {
-    none => false
+    none => outcome is :aborted and @sent_listing is some(listing) and @blocks(listing)
     some(:blocked) => outcome is :aborted
     some(:staged(listing)) => match outcome {
       :committed => every write in listing.writes { @fates.get(write) == :stored }
-      :aborted => any write in listing.writes { @fates.get(write) is some(:blocked(_)) }
+      :aborted => @blocks(listing)
     }
   }
 }
 
-// This is empty unless the record was found.
-pub fn Evidence.listed(self) -> List<Write> {
-  if @record is some(:staged(listing)) { listing.writes } else { [] }
+spec fn Evidence.blocks(self, listing: Listing) -> Bool {
+  any write in listing.writes { @fates.get(write) is some(:blocked(_)) }
+}
+
+// This is empty unless the record was found, or was sent and has no answer yet.
+pub fn Evidence.listed(self) -> [Write] {
+  match @record {
+    some(:staged(listing)) => listing.writes
+    some(:blocked) => []
+    none => if @sent_listing is some(listing) { listing.writes } else { [] }
+  }
 }
 
 // The listed writes that nothing has been heard of.
 pub fn Evidence.unanswered(self) -> List<Write> { @listed().filter(write => not @fates.has(write)) }
 
-// Whether there are fewer answers than listed writes, which can be seen without looking at them.
+// Whether there are fewer answers than a commit needs, which can be seen without looking at them.
 pub fn Evidence.has_too_few_answers(self) -> Bool {
   claim if result { not @shows(:committed) }
 
-  some(:staged(listing)) = @record else return false
+  some(:staged(listing)) = @record else return true
   prove if @shows(:committed) { listing.writes.size <= @fates.size } by {
     pigeonhole(listing.writes, write => write, @fates.keys())
   }
@@ -65,12 +81,12 @@ pub fn Verdict.of(evidence: Evidence) -> Verdict? {
   claim (result is none) == not (evidence.shows(:committed) or evidence.shows(:aborted))
   claim if result is some(verdict) { identical(verdict.evidence.value, evidence) }
 
-  :staged(listing) = try evidence.record
-    else return Verdict { outcome: :aborted, evidence: Frozen.of(evidence) }
-  if listing.writes.any(write => evidence.fates.get(write) is some(:blocked(_))) {
+  if evidence.record is some(:blocked)
+      or evidence.listed().any(write => evidence.fates.get(write) is some(:blocked(_))) {
     return Verdict { outcome: :aborted, evidence: Frozen.of(evidence) }
   }
 
+  some(:staged(listing)) = evidence.record else return none
   if not listing.writes.all(write => evidence.fates.has(write)) { return none }
   Verdict { outcome: :committed, evidence: Frozen.of(evidence) }
 }

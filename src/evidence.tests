@@ -38,6 +38,24 @@ test "a write that isn't listed counts neither way" {
   expect outcome_of(findings + [:write(changed, :stored)]) == :committed
 }
 
+test "a record that was only sent is enough for an abort, but not for a commit" {
+  var evidence = Evidence { sent_listing: Listing.of([earlier, other, changed]) }
+  evidence.add(:write(earlier, missing))
+  evidence.add(:write(other, :stored))
+  expect Verdict.of(evidence) is none
+
+  fate = each(Fate.stored, missing)
+  evidence.add(:write(changed, fate))
+  expect Verdict.of(evidence)?.outcome == if fate is :stored { none } else { some(Outcome.aborted) }
+}
+
+test "an answer about the record takes the place of the one that was sent" {
+  answer = each(staged(), Finding.record(:blocked))
+  var evidence = Evidence { sent_listing: Listing.of([earlier, other, changed]) }
+  evidence.add(answer)
+  expect evidence == evidence_of([answer])
+}
+
 test "a lot keeps the listed write of a commit, and nothing of an abort" {
   fate = each(Fate.stored, missing)
   evidence = evidence_of([staged(), :write(other, fate), :write(changed, :stored)])

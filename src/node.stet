@@ -277,8 +277,12 @@ pub fn Node.crash(edit self) { @inquiries.clear() }
 fn Node.coordinate(edit self, transaction: Transaction, sent: [Write]) -> List<Effect> {
   if @verdicts.get(transaction) is some(verdict) { return [:tell_customer(verdict)] }
 
-  @inquiries.get_or_insert(transaction, Inquiry {}).is_customer_waiting = true
-  stage: List<Effect> = [:send(transaction.keeper, :stage(Listing.of(sent)))]
+  listing = Listing.of(sent)
+  edit inquiry = @inquiries.get_or_insert(transaction, Inquiry {})
+  inquiry.is_customer_waiting = true
+  if inquiry.evidence.record is none { inquiry.evidence.sent_listing = listing }
+
+  stage: List<Effect> = [:send(transaction.keeper, :stage(listing))]
   stage
     + sent.map(write => Effect.send(write.lot, :write(write)))
     + [:set_alarm(coordinator_patience)]

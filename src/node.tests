@@ -1,4 +1,4 @@
-import ./writes { Fate }
+import ./writes { Fate, Reason }
 
 const order = Transaction { number: 1, keeper: 1 }
 const to_one = Write { lot: 1, sequence: 1, quantity: 2 }
@@ -13,6 +13,11 @@ fn Node.hear(edit self, finding: Finding) -> List<Effect> {
 fn commit() -> Verdict {
   fates = Map.of_pairs([(to_one, Fate.stored), (to_two, Fate.stored)])
   Verdict.of(Evidence { record: :staged(listing()), fates }) else panic("both writes are stored")
+}
+
+fn abort_without_record(reason: Reason) -> Verdict {
+  fates = Map.of_pairs([(to_two, Fate.blocked(reason))])
+  Verdict.of(Evidence { sent_listing: listing(), fates }) else panic("a listed write is blocked")
 }
 
 test "a coordinator sends everything at once, and reports success on the last answer" {
@@ -34,6 +39,28 @@ test "a coordinator sends everything at once, and reports success on the last an
   ]
 
   expect node.hear(:write(to_one, :stored)) == [] and node.step(order, :suspicion) == []
+}
+
+test "a coordinator aborts as soon as a write is turned away, recovering or not" {
+  var node = Node.new(0, 0)
+  _ = node.step(order, :order([to_one, to_two]))
+  if each(false, true) {
+    expect node.step(order, :suspicion) == [:send(1, :check_record), :set_alarm(100ms)]
+  }
+
+  reason = each(Reason.out_of_stock(1), Reason.missing(none))
+  abort = abort_without_record(reason)
+  expect node.hear(:write(to_two, :blocked(reason)))
+    == [:decide(abort), :tell_customer(abort), :send(1, :verdict(abort)), :send(2, :verdict(abort))]
+}
+
+test "a coordinator that crashed has to read the record, like any other node" {
+  var node = Node.new(0, 0)
+  _ = node.step(order, :order([to_one, to_two]))
+  node.crash()
+  _ = node.step(order, :suspicion)
+  expect node.hear(:write(to_two, :blocked(:out_of_stock(1)))) == []
+  expect node.hear(:record(:staged(listing()))).first() is some(:decide(_))
 }
 
 test "a coordinator that crashed has no customer to tell" {

@@ -100,9 +100,11 @@ fn Report.action(self, position: Size) -> Text {
 
 // A line for the record, and one for each write that it lists.
 fn Report.evidence(self, transaction: Transaction, verdict: Verdict) -> List<Text> {
-  record = verdict.evidence.record else panic("a verdict's evidence has the record")
-  var lines: List<Text> = ["record at {@node(transaction.keeper)}: {record_state(record)}"]
-  for write in verdict.evidence.listed() {
+  listed = verdict.evidence.listed()
+  record =
+    verdict.evidence.record.map(record_state) else "no answer yet, but lists {write_names(listed)}"
+  var lines: List<Text> = ["record at {@node(transaction.keeper)}: {record}"]
+  for write in listed {
     state = verdict.evidence.fates.get(write).map(fate => write_state(fate)) else "no answer yet"
     lines.push("{@write(write)}: {state}")
   }
@@ -110,9 +112,11 @@ fn Report.evidence(self, transaction: Transaction, verdict: Verdict) -> List<Tex
   lines
 }
 
+fn write_names(listed: [Write]) -> Text { listed.map(write_name).join(" ") }
+
 fn record_state(record: Record) -> Text {
   match record {
-    :staged(listing) => "stored, and lists {listing.writes.map(write_name).join(" ")}"
+    :staged(listing) => "stored, and lists {write_names(listing.writes)}"
     :blocked => "found missing, and blocked for good"
   }
 }

@@ -15,6 +15,7 @@ data Part {
   has_verdict: Bool = false,
   is_recovering: Bool = false,
   has_customer: Bool = false,
+  answers: Set<Text> = Set(),  // Which of the record and the writes it has had an answer about.
 }
 
 data Basket {
@@ -52,6 +53,8 @@ fn Basket.wanted(self, lot: Str) -> Item? { @items.last_where(item => item.lot =
 
 fn Basket.listed(self) -> List<Item> { @items.filter(item => @wanted(item.lot) == item) }
 
+fn Basket.listed_names(self) -> Text { @listed().map(item => item.name).join(" ") }
+
 fn Basket.part(self, node: Str) -> Part { @parts.get(node) else Part {} }
 
 fn Basket.is_stored(self, name: Str) -> Bool { (@states.get(name) else "").starts_with("stored") }
@@ -68,11 +71,17 @@ fn Basket.sold(self, lot: Str) -> Int {
   if @is_complete() { @wanted(lot)?.quantity else 0 } else { 0 }
 }
 
+// Whether the node has a reason to want the verdict, and so keeps the answers that it gets.
+fn Basket.is_awaited_by(self, node: Str) -> Bool {
+  part = @part(node)
+  has_stored = part.held > 0 or (node == @items[0].lot and @is_stored("record"))
+  not part.has_verdict and (part.has_customer or part.is_recovering or has_stored)
+}
+
 // Decides the record or a write, when it or its check is the first to arrive.
 fn Basket.decide(edit self, name: Str, is_check: Bool, unreserved: Int) {
   if name == "record" {
-    listed = @listed().map(item => item.name).join(" ")
-    @states[name] = if is_check { found_missing } else { "stored, and lists {listed}" }
+    @states[name] = if is_check { found_missing } else { "stored, and lists {@listed_names()}" }
     return
   }
 
@@ -142,7 +151,7 @@ fn Audit.read_event(edit self, event: Str) {
     [node, "decides", "that", order, "is", outcome] => {
       expect outcome == @baskets[order].outcome().upper_ascii()
       @baskets[order].verdict = outcome.lower_ascii()
-      @read_evidence(order)
+      @read_evidence(order, node)
       @settle(order, node)
     }
     [order, packet, "from", _, "to", node, "arrives"] => @arrive(order, packet, node)
@@ -220,12 +229,31 @@ fn Audit.crash(edit self, node: Str) {
     edit part = @baskets[order].parts.get_or_insert(node, Part {})
     part.is_recovering = false
     part.has_customer = false
+    part.answers.clear()
+  }
+}
+
+// A coordinator that has heard that a lot can't fill the order has to decide on the very next line.
+fn Audit.expect_prompt_abort(self, order: Str, node: Str) {
+  basket = @baskets[order]
+  part = basket.part(node)
+  if part.has_customer
+      and basket.listed()
+        .any(item => part.answers.has(item.name) and not basket.is_stored(item.name)) {
+    expect @lines.first() == "{@now} ms {node} decides that {order} is ABORTED"
   }
 }
 
 fn Audit.arrive(edit self, order: Str, packet: Str, node: Str) {
   expect not @down.has(node)
-  if packet.starts_with("answer-") { return }
+  if packet.strip_prefix("answer-") is some(subject) {
+    if @baskets[order].is_awaited_by(node) {
+      @baskets[order].parts.get_or_insert(node, Part {}).answers.add(subject)
+    }
+
+    return @expect_prompt_abort(order, node)
+  }
+
   if packet == "verdict" {
     if @baskets[order].part(node).is_recovering {
       outcome = @baskets[order].outcome()
@@ -250,15 +278,26 @@ fn Audit.arrive(edit self, order: Str, packet: Str, node: Str) {
 }
 
 // A commit has to show that all is stored, and an abort that something is blocked.
-fn Audit.read_evidence(edit self, order: Str) {
+fn Audit.read_evidence(edit self, order: Str, node: Str) {
   basket = @baskets[order]
-  expect @next_line() == "record at {basket.items[0].lot}: {basket.states["record"]}"
-  if not basket.is_stored("record") { return }
+  part = basket.part(node)
+  heading = "record at {basket.items[0].lot}"
+  if part.answers.has("record") {
+    expect @next_line() == "{heading}: {basket.states["record"]}"
+    if not basket.is_stored("record") { return }
+  } else {
+    expect part.has_customer and not basket.is_complete()
+    expect @next_line() == "{heading}: no answer yet, but lists {basket.listed_names()}"
+  }
 
   var shows_a_block = false
   for item in basket.listed() {
     line = @next_line()
-    if not basket.is_complete() and line == "{item.label()}: no answer yet" { continue }
+    if not part.answers.has(item.name) {
+      expect not basket.is_complete() and line == "{item.label()}: no answer yet"
+      continue
+    }
+
     expect line == "{item.label()}: {basket.states[item.name]}"
     if not basket.is_stored(item.name) { shows_a_block = true }
   }
@@ -400,7 +439,8 @@ test "a long day has every kind of trouble, and passes the audit" {
     "has replaced it",
     "verdict came first",
     "record: found missing",
-    "no answer yet",
+    "no answer yet\n",
+    "no answer yet, but lists",
     "is committed, which ends its recovery",
     "is aborted, which ends its recovery",
   ] {
@@ -416,6 +456,18 @@ test "a missing write is set beside the latest earlier one that's stored" {
     lose rx1 w4 to insulin
     """)
   expect trace.contains("w4 (3 insulin): {found_missing} (the earlier w2 doesn't count)")
+}
+
+test "an order commits though its earlier write is refused before the record has an answer" {
+  trace = audited_trace("""
+    lot aspirin 10
+    lot insulin 5
+    node web
+    at 0 order rx1 via web aspirin 2 insulin 9 insulin 3
+    delay rx1 record to aspirin by 50
+    """)
+  expect trace.contains("20 ms  rx1 answer-w2 from insulin to web arrives\n")
+  expect trace.contains("70 ms  web tells the customer that rx1 succeeded\n")
 }
 
 test "an order that was recovered before it was placed isn't said to be sent" {
