@@ -282,10 +282,14 @@ fn Node.coordinate(edit self, transaction: Transaction, sent: [Write]) -> List<E
   inquiry.is_customer_waiting = true
   if inquiry.evidence.record is none { inquiry.evidence.sent_listing = listing }
 
+  // The node may have heard of a blocked write before it knew that the write is listed.
+  ending: List<Effect> = match Verdict.of(inquiry.evidence) {
+    some(verdict) => @announce(transaction, verdict)
+    none => [:set_alarm(coordinator_patience)]
+  }
+
   stage: List<Effect> = [:send(transaction.keeper, :stage(listing))]
-  stage
-    + sent.map(write => Effect.send(write.lot, :write(write)))
-    + [:set_alarm(coordinator_patience)]
+  stage + sent.map(write => Effect.send(write.lot, :write(write))) + ending
 }
 
 fn Node.receive(

@@ -63,6 +63,22 @@ test "a coordinator that crashed has to read the record, like any other node" {
   expect node.hear(:record(:staged(listing()))).first() is some(:decide(_))
 }
 
+test "a node that knows of a blocked write when it takes a try sends the order, and then aborts" {
+  var node = Node.new(0, 0)
+  _ = node.step(order, :suspicion)
+  _ = node.hear(:write(to_two, :blocked(:out_of_stock(1))))
+  abort = abort_without_record(:out_of_stock(1))
+  expect node.step(order, :order([to_one, to_two])) == [
+    :send(1, :stage(listing())),
+    :send(1, :write(to_one)),
+    :send(2, :write(to_two)),
+    :decide(abort),
+    :tell_customer(abort),
+    :send(1, :verdict(abort)),
+    :send(2, :verdict(abort)),
+  ]
+}
+
 test "a coordinator that crashed has no customer to tell" {
   var node = Node.new(0, 0)
   _ = node.step(order, :order([to_one, to_two]))

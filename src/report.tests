@@ -221,6 +221,7 @@ fn Audit.read_try(edit self, order: Str, node: Str, event: Str) {
 
   sent = basket.items.map(item => item.label()).join(", ")
   expect event == "{node} sends {order}: {sent} and the record"
+  @expect_prompt_abort(order, node)
 }
 
 fn Audit.crash(edit self, node: Str) {
@@ -468,6 +469,21 @@ test "an order commits though its earlier write is refused before the record has
     """)
   expect trace.contains("20 ms  rx1 answer-w2 from insulin to web arrives\n")
   expect trace.contains("70 ms  web tells the customer that rx1 succeeded\n")
+}
+
+test "a lot that knows of a refusal when it takes a retry decides before its own write arrives" {
+  trace = audited_trace("""
+    lot aspirin 10
+    lot insulin 5
+    lot codeine 4
+    at 0 crash aspirin for 1000
+    at 0 order rx1 via codeine aspirin 2 insulin 9 codeine 4
+    at 5 crash codeine for 5
+    at 60 retry rx1 via codeine
+    at 60 order rx2 via codeine codeine 4
+    """)
+  expect trace.contains("rx1 failed\n     60 ms  rx1 w3 from codeine to codeine arrives\n")
+  expect trace.contains("60 ms  codeine tells the customer that rx2 succeeded\n")
 }
 
 test "an order that was recovered before it was placed isn't said to be sent" {
