@@ -50,6 +50,21 @@ pub type Cluster {
     }
   }
 
+  // So does a record that has no answer yet, in any evidence that says what it lists.
+  claim every action in @history {
+    every listing: Listing {
+      if action.effect.presumes(listing) { is_ordered(@orders, action.transaction, listing) }
+    }
+  }
+
+  claim every node in @nodes {
+    every transaction: Transaction {
+      every listing: Listing {
+        if node.presumes(transaction, listing) { is_ordered(@orders, transaction, listing) }
+      }
+    }
+  }
+
   // **True writes.** Every write that's sent or stored is one of its customer's, on any try.
   claim every action in @history {
     action.effect is not :send(_, :write(write)) or is_asked_for(@orders, action.transaction, write)
@@ -209,6 +224,10 @@ fn Cluster.step(edit self, node: NodeId, transaction: Transaction, input: Input)
     if input.cites(finding) { is_true(@nodes, transaction, finding) }
   }
 
+  proved require every listing: Listing {
+    if input.presumes(listing) { is_ordered(@orders, transaction, listing) }
+  }
+
   proved require input is not :order(sent) or @orders.get(transaction) == sent
   proved require input is not :packet(_, :stage(listing))
     or is_ordered(@orders, transaction, listing)
@@ -220,6 +239,34 @@ fn Cluster.step(edit self, node: NodeId, transaction: Transaction, input: Input)
 
 // The lemmas below hold for every Cluster, and so after any delays, repeats, losses and crashes.
 
+// True evidence makes a right verdict. If it lacks the record, then any record that's stored lists
+// the same writes as the one that was sent, and so lists the blocked one.
+proof fn true_evidence_is_right(cluster: Cluster, transaction: Transaction, verdict: Verdict) {
+  require every finding: Finding {
+    if verdict.evidence.cites(finding) { is_true(cluster.nodes, transaction, finding) }
+  }
+
+  require verdict.evidence.sent_listing is not some(listing)
+    or is_ordered(cluster.orders, transaction, listing)
+
+  claim (verdict.outcome is :committed) == is_all_stored(cluster.nodes, transaction)
+
+  if verdict.evidence.record is some(record) {
+    prove is_true(cluster.nodes, transaction, :record(record))
+  }
+
+  prove every write, fate in verdict.evidence.fates {
+    is_true(cluster.nodes, transaction, :write(write, fate))
+  }
+
+  if verdict.evidence.sent_listing is some(listing)
+      and staged_listing(cluster.nodes, transaction) is some(staged)
+      and cluster.orders.get(transaction) is some(sent) {
+    prove listing.stands_for(sent) and staged.stands_for(sent)
+    prove every write in listing.writes { staged.writes.has(write) }
+  }
+}
+
 // **The commit rule.** A verdict says "committed" just if all is stored. The verdict may be from
 // long ago, so no late packet can complete a transaction that was aborted.
 pub proof fn verdicts_are_right(cluster: Cluster, action: Action) {
@@ -229,14 +276,8 @@ pub proof fn verdicts_are_right(cluster: Cluster, action: Action) {
     (verdict.outcome is :committed) == is_all_stored(cluster.nodes, action.transaction)
   }
 
-  if action.verdict() is some(verdict) and verdict.evidence.record is some(record) {
-    prove action.effect.cites(:record(record))
-    prove is_true(cluster.nodes, action.transaction, :record(record))
-    prove every write, fate in verdict.evidence.fates {
-      is_true(cluster.nodes, action.transaction, :write(write, fate))
-    } by {
-      prove action.effect.cites(:write(write, fate))
-    }
+  if action.verdict() is some(verdict) {
+    true_evidence_is_right(cluster, action.transaction, verdict)
   }
 }
 
@@ -261,16 +302,10 @@ pub proof fn commits_keep_their_stock(cluster: Cluster, transaction: Transaction
 
   claim cluster.nodes[write.lot].lot.held(transaction) >= write.quantity
 
-  spec node = cluster.nodes[write.lot]
-  if node.verdicts.get(transaction) is some(verdict) and verdict.evidence.record is some(record) {
-    prove is_true(cluster.nodes, transaction, :record(record))
-    prove every other, fate in verdict.evidence.fates {
-      is_true(cluster.nodes, transaction, :write(other, fate))
-    } by {
-      prove node.cites(transaction, :write(other, fate))
-    }
-
-    prove verdict.outcome is :committed
+  if cluster.nodes[write.lot].verdicts.get(transaction) is some(verdict) {
+    true_evidence_is_right(cluster, transaction, verdict)
+    prove verdict.evidence.record is some(record)
+      and is_true(cluster.nodes, transaction, :record(record))
   }
 }
 
@@ -330,15 +365,12 @@ pub proof fn settled_lots_are_right(cluster: Cluster, transaction: Transaction, 
       and cluster.nodes[lot].lot.held(transaction) == cluster.owed(transaction, lot)
   }
 
-  spec node = cluster.nodes[lot]
-  if node.verdicts.get(transaction) is some(verdict) and verdict.evidence.record is some(record) {
-    prove is_true(cluster.nodes, transaction, :record(record))
-    prove every other, fate in verdict.evidence.fates {
-      is_true(cluster.nodes, transaction, :write(other, fate))
-    }
-
-    prove (verdict.outcome is :committed) == is_all_stored(cluster.nodes, transaction)
-    if verdict.outcome is :committed and cluster.orders.get(transaction) is some(sent) {
+  if cluster.nodes[lot].verdicts.get(transaction) is some(verdict) {
+    true_evidence_is_right(cluster, transaction, verdict)
+    if verdict.outcome is :committed
+        and verdict.evidence.record is some(record)
+        and cluster.orders.get(transaction) is some(sent) {
+      prove is_true(cluster.nodes, transaction, :record(record))
       prove record is :staged(listing) and listing.stands_for(sent)
     }
   }

@@ -54,6 +54,16 @@ pub spec fn Effect.cites(self, finding: Finding) -> Bool {
   }
 }
 
+// Whether this has a verdict that takes a coordinator's word for what the record lists.
+pub spec fn Input.presumes(self, listing: Listing) -> Bool {
+  self is :packet(_, :verdict(verdict)) and verdict.evidence.sent_listing == listing
+}
+
+pub spec fn Effect.presumes(self, listing: Listing) -> Bool {
+  self is :decide(verdict) | :tell_customer(verdict) | :send(_, :verdict(verdict))
+    and verdict.evidence.sent_listing == listing
+}
+
 pub spec fn Message.is_check(self) -> Bool { self is :check_record | :check_write(_) }
 
 // Whether a recovery that gets this message has no need to repeat that check.

@@ -60,6 +60,12 @@ pub spec fn Node.cites(self, transaction: Transaction, finding: Finding) -> Bool
     or (@verdicts.get(transaction) is some(verdict) and verdict.evidence.cites(finding))
 }
 
+// Whether the node's evidence takes a coordinator's word for what the record lists.
+pub spec fn Node.presumes(self, transaction: Transaction, listing: Listing) -> Bool {
+  (@inquiries.get(transaction) is some(inquiry) and inquiry.evidence.sent_listing == listing)
+    or (@verdicts.get(transaction) is some(verdict) and verdict.evidence.sent_listing == listing)
+}
+
 // Whether the node's lot has stored each write that the input, or the node's evidence, says it has.
 spec fn Node.is_rightly_quoted(self, transaction: Transaction, input: Input) -> Bool {
   every write: Write {
@@ -125,6 +131,15 @@ pub spec fn keeps_answers(before: Node, after: Node, transaction: Transaction) -
       })
 }
 
+spec fn leaves_others_alone(before: Node, after: Node, transaction: Transaction) -> Bool {
+  every other: Transaction {
+    other == transaction
+      or (identical(after.inquiries.get(other), before.inquiries.get(other))
+        and identical(after.verdicts.get(other), before.verdicts.get(other))
+        and after.lot.held(other) == before.lot.held(other))
+  }
+}
+
 // Whether the findings leave this check to be made.
 pub spec fn Node.needs(self, transaction: Transaction, check: Message) -> Bool {
   inquiry = @inquiries.get(transaction) else return false
@@ -169,6 +184,22 @@ pub fn Node.step(edit self, transaction: Transaction, input: Input) -> List<Effe
           or input.cites(finding)
           or @has_decided(transaction, finding)
       }
+    }
+  }
+
+  // Nor does it make up a listing. One that it presumes comes from the order, or from a verdict.
+  claim every other: Transaction {
+    every listing: Listing {
+      if @presumes(other, listing) and not (old self).presumes(other, listing) {
+        other == transaction
+          and (input.presumes(listing) or (input is :order(sent) and listing.stands_for(sent)))
+      }
+    }
+  }
+
+  claim every effect in result {
+    every listing: Listing {
+      @presumes(transaction, listing) or not effect.presumes(listing)
     }
   }
 
@@ -275,6 +306,12 @@ pub fn Node.crash(edit self) { @inquiries.clear() }
 
 // The record goes out with the writes and not after them, which is what saves a round.
 fn Node.coordinate(edit self, transaction: Transaction, sent: [Write]) -> List<Effect> {
+  proved require @is_rightly_quoted(transaction, :order(copy sent))
+  claim leaves_others_alone(old self, self, transaction)
+  claim @is_prompt() or not (old self).is_prompt()
+  claim @is_watchful(transaction)
+  claim @has_customer(transaction) or any effect in result { effect is :tell_customer(_) }
+
   if @verdicts.get(transaction) is some(verdict) { return [:tell_customer(verdict)] }
 
   listing = Listing.of(sent)
@@ -282,14 +319,12 @@ fn Node.coordinate(edit self, transaction: Transaction, sent: [Write]) -> List<E
   inquiry.is_customer_waiting = true
   if inquiry.evidence.record is none { inquiry.evidence.sent_listing = listing }
 
-  // The node may have heard of a blocked write before it knew that the write is listed.
-  ending: List<Effect> = match Verdict.of(inquiry.evidence) {
-    some(verdict) => @announce(transaction, verdict)
-    none => [:set_alarm(coordinator_patience)]
-  }
-
   stage: List<Effect> = [:send(transaction.keeper, :stage(listing))]
-  stage + sent.map(write => Effect.send(write.lot, :write(write))) + ending
+  packets = stage + sent.map(write => Effect.send(write.lot, :write(write)))
+
+  // The node may have heard of a blocked write before it knew that the write is listed.
+  verdict = Verdict.of(inquiry.evidence) else return packets + [:set_alarm(coordinator_patience)]
+  packets + @announce(transaction, verdict)
 }
 
 fn Node.receive(
@@ -299,6 +334,12 @@ fn Node.receive(
   message: Message,
 ) -> List<Effect> {
   proved require @is_rightly_quoted(transaction, :packet(from, message))
+  claim leaves_others_alone(old self, self, transaction)
+  claim @is_prompt() or not (old self).is_prompt()
+  claim @is_watchful(transaction) or not (old self).is_watchful(transaction)
+  claim if (old self).has_customer(transaction) {
+    @has_customer(transaction) or any effect in result { effect is :tell_customer(_) }
+  }
 
   finding: Finding = match message {
     :stage(listing) => :record(@records.get_or_insert(transaction, :staged(listing)))
@@ -361,6 +402,7 @@ fn Node.learn(edit self, transaction: Transaction, finding: Finding) -> List<Eff
 // Nobody waits for these messages, or repeats them. A lot that misses one recovers by itself.
 fn Node.announce(edit self, transaction: Transaction, verdict: Verdict) -> List<Effect> {
   proved require @can_keep(transaction, verdict)
+  claim if (old self).has_customer(transaction) { result.has(:tell_customer(verdict)) }
 
   others = verdict.evidence.listed().filter(write => write.lot != @id)
   decision: List<Effect> = [:decide(verdict)]

@@ -69,6 +69,12 @@ fn Cluster.play_round(
     @history[position].node == node and @history[position].transaction == transaction
   }
 
+  prove every position in start..end {
+    @history[position].effect is not :send(_, check) or check.is_check()
+  }
+
+  prove @nodes[node].awaits(transaction) or @nodes[node].verdicts.has(transaction)
+
   // Both of these have positions in the history. The first gives the check that a reply is to.
   var replies = Map<Size, Size>(), answered = Set<Size>()
   for move in moves {
@@ -87,6 +93,10 @@ fn Cluster.play_round(
     next = @history.size
     @play(move, baskets)
     :deliver(position) = move else continue
+    prove if start <= position < end {
+      next < @history.size and @history[next].replies_to(asking.history[position])
+    }
+
     if start <= position < end { replies[next] = position }
     if replies.get(position) is some(check) { answered.add(check) }
   }
