@@ -103,6 +103,24 @@ pub spec fn Cluster.sets_alarm(self, start: Int, node: NodeId, transaction: Tran
   }
 }
 
+// Whether the node has told the customer a verdict, at this position in the history or later.
+spec fn Cluster.tells_customer(self, start: Int, node: NodeId, transaction: Transaction) -> Bool {
+  any position, action in @history {
+    position >= start
+      and action.node == node
+      and action.transaction == transaction
+      and action.effect is :tell_customer(_)
+  }
+}
+
+// Whether this is what the customer last asked of a lot, and that lot has turned it away.
+spec fn Cluster.cannot_fill(self, transaction: Transaction, write: Write) -> Bool {
+  @orders.get(transaction) is some(sent)
+    and last_write_to(sent, write.lot) == write
+    and write.lot < @nodes.size
+    and @nodes[write.lot].lot.fate(transaction, write) is some(:blocked(_))
+}
+
 // Whether no node has lost sight of stock that it holds, or begun to wait without an alarm.
 spec fn keeps_watch(before: Cluster, after: Cluster) -> Bool {
   before.history.size <= after.history.size
@@ -175,15 +193,42 @@ pub fn Cluster.order(edit self, coordinator: NodeId, transaction: Transaction, s
   proved require @orders.get(transaction) is not some(earlier) or earlier == sent
   claim @orders == (old @orders).with_entry(transaction, sent)
 
+  // **Told at once,** by a node that had heard already that a lot can't fill the order.
+  claim every write: Write {
+    if (old @nodes)[coordinator].has_answer(transaction, :check_write(write))
+        and @cannot_fill(transaction, write) {
+      @tells_customer(old @history.size, coordinator, transaction)
+    }
+  }
+
   @orders = proof_only(@orders.with_entry(transaction, sent))
   @step(coordinator, transaction, :order(copy sent))
+  proof refusals_end_the_wait(self, coordinator, transaction)
 }
 
 // Delivers the packet that was sent at this position in the history.
 pub fn Cluster.deliver(edit self, position: Size) {
+  spec packet = old @history[position]
+
+  // **Told at once.** A coordinator that hears that a lot can't fill the order tells the customer
+  // in the same step, whatever has become of the record.
+  claim if packet.effect is :send(node, :answer(:write(write, _)))
+      and (old @nodes)[node].has_customer(packet.transaction)
+      and @cannot_fill(packet.transaction, write) {
+    @tells_customer(old @history.size, node, packet.transaction)
+  }
+
+  // **Freed at once.** A lot that gets an abort holds nothing for the order.
+  claim if packet.effect is :send(lot, :verdict(verdict)) and verdict.outcome is :aborted {
+    @nodes[lot].lot.held(packet.transaction) == 0
+  }
+
   action = @history[position]
   :send(to, message) = action.effect else panic("only a packet can be delivered")
   @step(to, action.transaction, :packet(action.node, message))
+  proof refusals_end_the_wait(self, to, packet.transaction)
+  proof verdicts_are_right(self, @history[position])
+  proof settled_lots_are_right(self, packet.transaction, to)
 }
 
 // Makes a node take the transaction for abandoned, rightly or not.
@@ -233,7 +278,22 @@ fn Cluster.step(edit self, node: NodeId, transaction: Transaction, input: Input)
     or is_ordered(@orders, transaction, listing)
   proved require input is not :packet(_, :write(write)) or is_asked_for(@orders, transaction, write)
 
+  claim if (old @nodes)[node].has_customer(transaction) or input is :order(_) {
+    @nodes[node].has_customer(transaction) or @tells_customer(old @history.size, node, transaction)
+  }
+
   effects = @nodes[node].step(transaction, input)
+
+  // Only its own packet stores a write, and that was the customer's.
+  prove every other: Transaction {
+    every write: Write {
+      if @nodes[node].lot.fate(other, write) == :stored {
+        (old @nodes)[node].lot.fate(other, write) == :stored
+          or (other == transaction and input is :packet(_, :write(arrived)) and arrived == write)
+      }
+    }
+  }
+
   @history.append(effects.map(effect => Action { node, transaction, effect }))
 }
 
@@ -372,6 +432,38 @@ pub proof fn settled_lots_are_right(cluster: Cluster, transaction: Transaction, 
         and cluster.orders.get(transaction) is some(sent) {
       prove is_true(cluster.nodes, transaction, :record(record))
       prove record is :staged(listing) and listing.stands_for(sent)
+    }
+  }
+}
+
+// No node keeps a customer waiting once it has heard that a lot can't fill their order.
+proof fn refusals_end_the_wait(cluster: Cluster, id: NodeId, transaction: Transaction) {
+  require id < cluster.nodes.size
+
+  spec node = cluster.nodes[id]
+  claim every write: Write {
+    if node.has_answer(transaction, :check_write(write))
+        and cluster.cannot_fill(transaction, write) {
+      not node.has_customer(transaction)
+    }
+  }
+
+  if node.findings(transaction) is some(evidence)
+      and cluster.orders.get(transaction) is some(sent) {
+    prove node.is_prompt()
+    prove not evidence.shows(:aborted)
+    prove every write, fate in evidence.fates {
+      is_true(cluster.nodes, transaction, :write(write, fate))
+    }
+
+    if evidence.record is some(:staged(listing)) {
+      prove is_true(cluster.nodes, transaction, :record(:staged(listing)))
+      prove listing.stands_for(sent)
+    }
+
+    if evidence.sent_listing is some(listing) {
+      prove node.presumes(transaction, listing)
+      prove listing.stands_for(sent)
     }
   }
 }

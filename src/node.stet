@@ -2,7 +2,7 @@
 // order and recover someone else's. It has no clock and no network: it takes one input at a time,
 // and returns what it wants done.
 import ./evidence { Evidence, Finding, Verdict }
-import ./lot { Lot }
+import ./lot { Lot, keeps_fates }
 import ./messages { Effect, Input, Message }
 import ./writes { Listing, NodeId, Quantity, Record, Transaction, Write }
 
@@ -21,6 +21,9 @@ type Inquiry {
   retry_wait: Duration = 100ms,
 }
   claim 100ms <= @retry_wait <= longest_retry_wait
+
+  // Until the record has an answer, a coordinator knows what it lists, and no other node does.
+  claim (@evidence.sent_listing is not none) == (@is_customer_waiting and @evidence.record is none)
 
 pub type Node {
   pub readonly id: NodeId,
@@ -162,6 +165,7 @@ pub fn Node.step(edit self, transaction: Transaction, input: Input) -> List<Effe
   proved require input is not :packet(_, message) or message.is_for(transaction, @id)
   proved require @is_rightly_quoted(transaction, input)
   claim keeps_decisions(old self, self)
+  claim keeps_fates(old @lot, @lot)
   claim @lot.stock == old @lot.stock
   claim every effect in result { effect.is_well_addressed(transaction) }
 
@@ -242,6 +246,8 @@ pub fn Node.step(edit self, transaction: Transaction, input: Input) -> List<Effe
     @lot.fate(transaction, write) is not none
       and begins_with_reply(result, from, :check_write(write))
   }
+
+  claim if input is :packet(_, :verdict(_)) { @verdicts.has(transaction) }
 
   // **No stalling.** A recovery asks all that it needs to, each check is answered at once, the
   // answers are kept, and enough of them make a verdict.
