@@ -322,7 +322,6 @@ proof fn true_evidence_is_right(cluster: Cluster, transaction: Transaction, verd
   if verdict.evidence.sent_listing is some(listing)
       and staged_listing(cluster.nodes, transaction) is some(staged)
       and cluster.orders.get(transaction) is some(sent) {
-    prove listing.stands_for(sent) and staged.stands_for(sent)
     prove every write in listing.writes { staged.writes.has(write) }
   }
 }

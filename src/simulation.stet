@@ -169,6 +169,8 @@ pub fn run(scenario: Scenario) -> Run {
 
   while simulation.agenda.pop(is_before) is some(appointment) {
     invariant simulation.is_on_watch(simulation.agenda.items(), simulation.cluster.history.size)
+
+    // This is why an empty agenda means that every retrying customer has heard.
     invariant simulation.nobody_gives_up(simulation.agenda.items())
 
     simulation.keep(appointment)
