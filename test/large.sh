@@ -1,5 +1,5 @@
 #!/bin/sh
-# Plays a long random day, with and without retries, and one very wide order through the built
+# Plays a long random day, with and without retries, and two very wide orders through the built
 # program, $PROGRAM.
 set -eu
 
@@ -40,3 +40,15 @@ awk 'BEGIN {
 }' | "$PROGRAM" run - > out
 [ "$(grep -c '^ *w[0-9]* (3 lot[0-9]*): stored$' out)" = 2000 ]
 [ "$(grep -c '^lot[0-9]*  *5  *3$' out)" = 2000 ]
+
+# The keeper is down and the last lot is short, so the abort has to free all the lots between them.
+awk 'BEGIN {
+  for (i = 0; i < 2000; i++) print "lot lot" i, i < 1999 ? 5 : 2
+  printf "node web\nat 0 crash lot0 for 60000\nat 0 order rx1 via web"
+  for (i = 0; i < 2000; i++) printf " lot%d 3", i
+  printf "\nat 21 order rx2 via web"
+  for (i = 1; i < 1999; i++) printf " lot%d 5", i
+  print ""
+}' | "$PROGRAM" run - > out
+grep -q '^rx1  *aborted  *failed  *1  *20$' out
+grep -q '^rx2  *committed  *succeeded  *1  *20$' out
