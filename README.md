@@ -6,6 +6,8 @@ A node that finds an order abandoned *recovers* it. It reads the record and chec
 
 A customer who hears nothing can *retry*, at any node. That node sends the same record and writes under the same names, so nothing is reserved twice.
 
+A *coordinator* is any node that took the order or a retry, and hasn't crashed since. It knows what the record lists. So if it hears that a lot has turned away a listed write, it fails the order at once, even with no answer about the record, and sends the verdict to the other lots. The evidence then begins `record at aspirin: no answer yet, but lists w1 w2 w3`, as in scenarios/refused.txt.
+
 This program has the rules that each node follows, a simulated network, and a command that plays crashes and late packets on them and prints each verdict's evidence.
 
 ## Running it
@@ -77,7 +79,9 @@ These hold for any number of nodes and orders, however packets are delayed, reor
 - **No earlier write stands in.** A check answers "stored" only if that very write of that very order is stored. Only a write's own packet stores it, and no two writes of an order share a number.
 - **No write or record is ignored.** One that arrives is stored or refused, and gets a reply. Only a check finds one missing.
 - **A lot never has more reserved than the stock that the scenario gives it,** counting all that it holds for every order. From the moment that an order is committed, each of its lots holds at least the listed quantity for it. Once a lot has the verdict, it holds exactly that, or nothing if the order is aborted.
-- **A verdict's evidence is true, and is enough for it.** Each finding in it is on the disk of the node that made it.
+- **A verdict's evidence is true, and is enough for it.** Each finding in it is on the disk of the node that made it. If it has no answer about the record, it's for an abort, and what it says that the record lists is just the order's last write to each lot.
+- **A refused order fails at once.** If a coordinator gets an answer that the order's last write to a lot was refused or found missing, it tells the customer in that same step, whatever has become of the record. So does a node that holds such an answer when it takes a try.
+- **An abort frees the stock at once.** In the step in which a lot gets that verdict, it's left holding nothing for the order.
 - **The reason for a blocked write is true.** A missing write is set beside the latest earlier one that its lot has stored for the order, if there is one. A write that's refused for want of stock asked for more than other orders had left. Any other refusal is from a lot that has the verdict, or has dealt with a later write of the order.
 - **Stock that's held for an undecided order isn't forgotten.** In a simulation, its lot always has an alarm or a restart to come. No node sets an alarm for more than a minute.
 - **A recovery can't stall.** Suppose that a node's alarm rings twice, and each time its checks and their replies get through. Unless that node crashes meanwhile, it then has the verdict, whatever else happens. What counts as getting through is spelled out in src/progress.stet, and a test shows that it can be met.
@@ -91,6 +95,7 @@ The proofs begin with a scenario's lots and orders as they were read, and end wi
 
 - That a run ends at all, which under random loss depends on chance, and that an order takes one round trip if nothing goes wrong.
 - That each of a scenario's orders and retries is placed, that a node answers just once for all the tries that it's holding, and that what it tells a customer reaches the report.
+- That a verdict is sent to the order's other lots, and that only a coordinator decides without an answer about the record.
 - Reading scenarios, and the simulation's timing: when packets arrive and alarms ring, when and where automatic retries go, and how often chance strikes.
 - The printed report, with its counts of tries and its waits. Tests audit the traces of random runs, including ones where lots coordinate, customers retry and much happens at once, line by line, against a plain model of the lots that's fed the packets that the trace says arrived.
 
