@@ -4,7 +4,7 @@ A pharmacy order reserves stock from several lots, each on its own node. The coo
 
 A node that finds an order abandoned *recovers* it. It reads the record and checks each listed write. A check that finds its write missing blocks that write for good, so the verdict can't be overturned by a late packet.
 
-A customer who hears nothing can *retry*, at any node. That node sends the same record and writes under the same names, so nothing is reserved twice.
+A customer who hears nothing can *retry*, at any node. That node sends the same record and writes under the same names, so nothing is reserved twice. The order and each of its retries count as a *try*.
 
 A *coordinator* is any node that took the order or a retry, and hasn't crashed since. It knows what the record lists. So if it hears that a lot has turned away a listed write, it fails the order at once, even with no answer about the record, and sends the verdict to the other lots. The evidence then begins `record at aspirin: no answer yet, but lists w1 w2 w3`, as in scenarios/refused.txt.
 
@@ -69,7 +69,7 @@ A run is kept in memory. 100,000 random orders take about a second and 650 MB, a
 
 ## What's proved
 
-These hold for any number of nodes and orders, however packets are delayed, reordered, repeated or lost, and whenever nodes crash or start recoveries, or customers retry. The model takes it that a node handles one packet as a single step, that its disk survives a crash, and that no packet is forged or damaged.
+These hold for any number of nodes and orders, however packets are delayed, reordered, repeated or lost, and whenever nodes crash or start recoveries, or customers retry. The model takes it that a node handles one packet as a single step, that its disk survives a crash, and that no packet is forged or damaged. "At once" means within that step.
 
 - **Success is final.** All the verdicts that nodes reach, keep, send or tell a customer about one order are the same.
 - **A retry reserves nothing twice.** Every try of an order is the same transaction, with the same writes. At any time, a lot holds nothing for it, or just one of the quantities that it asks of that lot.
@@ -79,23 +79,25 @@ These hold for any number of nodes and orders, however packets are delayed, reor
 - **No earlier write stands in.** A check answers "stored" only if that very write of that very order is stored. Only a write's own packet stores it, and no two writes of an order share a number.
 - **No write or record is ignored.** One that arrives is stored or refused, and gets a reply. Only a check finds one missing.
 - **A lot never has more reserved than the stock that the scenario gives it,** counting all that it holds for every order. From the moment that an order is committed, each of its lots holds at least the listed quantity for it. Once a lot has the verdict, it holds exactly that, or nothing if the order is aborted.
-- **A verdict's evidence is true, and is enough for it.** Each finding in it is on the disk of the node that made it. If it has no answer about the record, it's for an abort, and what it says that the record lists is just the order's last write to each lot.
-- **A refused order fails at once.** If a coordinator gets an answer that the order's last write to a lot was refused or found missing, it tells the customer in that same step, whatever has become of the record. So does a node that holds such an answer when it takes a try.
-- **An abort frees the stock at once.** In the step in which a lot gets that verdict, it's left holding nothing for the order.
+- **A verdict's evidence is true, and is enough for it.** Each finding in it is on the disk of the node that made it. Only an abort can do without an answer about the record, and its evidence then lists just the order's last write to each lot.
+- **A coordinator that hears of a refusal fails the order at once.** If it hears that the order's last write to a lot was refused or found missing, it tells the customer, whatever has become of the record. So does a node that remembers such an answer when it takes a try.
+- **A lot that hears of an abort frees all of the order's stock at once.**
 - **The reason for a blocked write is true.** A missing write is set beside the latest earlier one that its lot has stored for the order, if there is one. A write that's refused for want of stock asked for more than other orders had left. Any other refusal is from a lot that has the verdict, or has dealt with a later write of the order.
 - **Stock that's held for an undecided order isn't forgotten.** In a simulation, its lot always has an alarm or a restart to come. No node sets an alarm for more than a minute.
-- **A recovery can't stall.** Suppose that a node's alarm rings twice, and each time its checks and their replies get through. Unless that node crashes meanwhile, it then has the verdict, whatever else happens. What counts as getting through is spelled out in src/progress.stet, and a test shows that it can be met.
-- **No customer is dropped.** Unless it crashes, a coordinator keeps a waiting customer in mind until it tells them the verdict. When a run ends, it has none left waiting.
+- **A recovery ends if its checks are answered.** Suppose that a node's alarm rings twice, and each time its checks and their replies get through. Unless that node crashes meanwhile, it then has the verdict, whatever else happens. What counts as getting through is spelled out in src/progress.stet, and a test shows that it can be met.
+- **A coordinator answers its customer, unless it crashes first.** When a run ends, no coordinator has a customer left waiting. But after a crash, a customer who doesn't retry may never hear, even of a committed order.
 - **With automatic retries, everyone hears.** When a run ends, some node has told each order's customer the verdict.
-- **When a run ends, no stock is left held.** Each lot holds the customer's last quantity for a committed order, and nothing for any other.
+- **When a run ends, only committed orders hold stock.** Each lot holds the customer's last quantity for a committed order, and nothing for any other.
+
+Nothing above says how soon a node hears. A refusal or a verdict can be lost, and a node that aborts an order for a missing record doesn't announce that to the lots. So a customer can wait, or a failed order's stock stay held, for as long as the record's keeper is down, and then until the next alarm. REVIEWS.md has examples.
 
 The proofs begin with a scenario's lots and orders as they were read, and end with the nodes' state and what they did. They cover the calls that return, so they don't rule out a panic, except that a commit never tells a lot to keep a write that it lacks.
 
 ## What's only tested
 
-- That a run ends at all, which under random loss depends on chance, and that an order takes one round trip if nothing goes wrong.
-- That each of a scenario's orders and retries is placed, that a node answers just once for all the tries that it's holding, and that what it tells a customer reaches the report.
-- That a verdict is sent to the order's other lots, and that only a coordinator decides without an answer about the record.
+- That a run ends at all, which under random loss depends on chance, and that an order succeeds, in one round trip, if there's stock and nothing goes wrong.
+- That each of a scenario's orders and retries is placed, that a node answers just once for all the tries that it's holding, and that what it tells a customer reaches the report, in that same millisecond.
+- That a node sends its verdict to the order's other lots, unless it found the record missing, and that only a coordinator decides without an answer about the record.
 - Reading scenarios, and the simulation's timing: when packets arrive and alarms ring, when and where automatic retries go, and how often chance strikes.
 - The printed report, with its counts of tries and its waits. Tests audit the traces of random runs, including ones where lots coordinate, customers retry and much happens at once, line by line, against a plain model of the lots that's fed the packets that the trace says arrived.
 
@@ -108,6 +110,6 @@ The proofs begin with a scenario's lots and orders as they were read, and end wi
 | evidence | The commit rule: which findings add up to a verdict |
 | node | What a node does with each order, packet and alarm |
 | cluster | The nodes on a network that may do anything, and the proofs about all of them together |
-| progress | A part of cluster, with the proof that a recovery can't stall. The command doesn't run it |
+| progress | A part of cluster, with the proof that a recovery ends if its checks are answered. The command doesn't run it |
 | scenario, parser, packet_names, generator | Scenarios, and reading and making them up |
 | simulation, report, main | Playing a scenario, with the proofs that it leaves no stock held and no retrying customer unanswered, and printing what happened |
