@@ -4,6 +4,7 @@ import random
 
 const lots: List<Text> = ["aspirin", "insulin", "codeine"]
 const nodes: List<Text> = ["aspirin", "insulin", "codeine", "web"]
+const orders: List<Text> = ["rx1", "rx2", "rx3", "rx4"]
 const times: List<Text> = ["0", "0", "10", "20", "100", "110", "210", "410"]
 const waits: List<Text> = ["1", "10", "20", "100", "40000"]
 const packets: List<Text> = ["record", "w1", "check-record", "check-w1", "answer-w1", "verdict"]
@@ -15,16 +16,28 @@ pub fn draw(seed: u64) -> Text {
   var rng = random.new(seed), text = "seed {seed}\n{pick(edit rng, networks)}\nnode web\n"
   for lot in lots { text.add("lot {lot} {rng.below(12)}\n") }
 
-  for order in ["rx1", "rx2", "rx3", "rx4"] {
-    items = List.filled_by(rng.between(1, 4), _ => "{pick(edit rng, lots)} {rng.between(1, 4)}")
-    coordinator = pick(edit rng, nodes)
-    text.add("at {pick(edit rng, times)} order {order} via {coordinator} {items.join(" ")}\n")
+  for order in orders {
+    text.add(placing(edit rng, order))
     for _ in 0..rng.below(6) {
       text.add("{trouble(edit rng, order)}\n".repeat(rng.between(1, 2)))
     }
   }
 
   text
+}
+
+// Orders that have enough stock, and no trouble.
+pub fn draw_calm(seed: u64) -> Text {
+  var rng = random.new(seed), text = "seed {seed}\nnode web\n"
+  for lot in lots { text.add("lot {lot} 100\n") }
+  for order in orders { text.add(placing(edit rng, order)) }
+  text
+}
+
+fn placing(edit rng: random.Rng, order: Str) -> Text {
+  items = List.filled_by(rng.between(1, 4), _ => "{pick(edit rng, lots)} {rng.between(1, 4)}")
+  coordinator = pick(edit rng, nodes)
+  "at {pick(edit rng, times)} order {order} via {coordinator} {items.join(" ")}\n"
 }
 
 fn trouble(edit rng: random.Rng, order: Str) -> Text {

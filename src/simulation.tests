@@ -35,6 +35,33 @@ test "an order commits in half a round trip, and the customer hears in one" {
   expect played.times_of(event => event is :began_recovery(_, _)) == []
 }
 
+type PromisedLatency = Int where 0 <= it <= 60_000
+
+test "with stock and no trouble, each order succeeds in one round trip, however slow that is" (
+  seed: u64,
+  a: PromisedLatency,
+  b: PromisedLatency,
+  has_retries: Bool,
+) {
+  var text = crowded.draw_calm(seed) + "latency {min(a, b)} to {max(a, b)}\n"
+  if has_retries {
+    text += crowded.retry_plan(text, seed) + crowded.retries(text, seed)
+  }
+
+  scenario = parser.parse(text)
+  played = run(scenario)
+  expect played.answers().all(answer => answer.1 is :committed)
+  for order in scenario.orders {
+    told = played.times_of(event => {
+      event is :acted(position)
+        and played.cluster.history[position].transaction == order.transaction
+        and played.cluster.history[position].effect is :tell_customer(_)
+    })
+
+    expect told.first() is some(time) and time - order.time <= 2 * max(a, b)
+  }
+}
+
 test "of two orders at once for the last stock, one gets it and the other holds nothing" {
   played = run_shop("at 0 order rx2 via app aspirin 1 insulin 3")
   expect played.answers() == [(20, :committed), (20, :aborted)] and played.reserved() == [2, 3]
