@@ -17,19 +17,20 @@ None.
 11. A retry never lands a write or record that was found missing.
 12. Once my coordinator has heard that a lot can't fill my order, I'm told in that millisecond, even if the record's keeper is down.
 13. Each lot that gets that verdict frees the order's stock at once.
+14. With enough stock, no fault, crash or `recover` line, and a latency of at most 60,000 ms, my order succeeds in one round trip.
 
 ## Other rules
 - An earlier write comes from naming a lot twice in an order. Another order's write to the lot doesn't stand in either.
 - A recovery that finds the record missing blocks it, like a missing write. Nothing that a node has stored or blocked is ever cleaned up.
 - Stock that's held for an undecided order counts as reserved. So another order can be refused for stock that is released a moment later. It doesn't wait.
 - A node takes a retry just as if the order were placed there, and so becomes one of its coordinators. It does nothing if it's down, answers at once if it has the verdict, and otherwise sends the same record and writes, under the same names. A retry can't be timed before its order, but may share its millisecond.
-- A node that takes a retry keeps its findings and any recovery, and its 100 ms start afresh. If it's recovering, its next checks come then, and its later waits go on doubling from where they were.
+- A node that takes a retry keeps its findings and any recovery, and its wait as a coordinator starts afresh. If it's recovering, its next checks come then, and its later waits go on doubling from where they were.
 - Each node that took a try, and hasn't crashed since, tells the customer the verdict, once for all the tries that it's holding. So a customer may be told more than once.
 - With automatic retries, a customer retries until they hear from any node, even if the order was placed at a node that was down. The first wait is 1 to 60,000 ms from the order's time, and it doubles each time, up to 60,000.
 - The first automatic retry goes to the node listed after the order's coordinator, or to the first if that's last or unlisted. Later ones go on round the list, which names at least one node and none twice. An `at` retry changes neither the timetable nor the turn.
 - The report's `tries` counts the order and every retry, also at nodes that were down. A wait runs from the order's time to the first answer, and the median of an even count is the lower middle one.
-- A node starts a recovery if it has no verdict after 100 ms as a coordinator, 200 ms as the record's keeper, or 400 ms as another lot. The last two count from when they first store a part of the order, and start again after a restart. So a lot that has stored nothing starts none by itself.
-- Only a retry sends a lost write or record again. Unless that arrives before a recovery's check, the loss of the record or a listed write aborts the order. A recovery repeats its unanswered checks after 100 ms, and then doubles the wait, up to a minute.
+- README.md says how long a node waits before a recovery. The keeper and the other lots count from when they first store a part of the order, and start again after a restart. So a lot that has stored nothing starts none by itself.
+- Only a retry sends a lost write or record again. Unless that arrives before a recovery's check, the loss of the record or a listed write aborts the order. A recovery repeats its unanswered checks after 100 ms, and then doubles the wait, up to a minute, whatever the latency.
 - A `recover` line does nothing, and prints nothing, at a node that has the verdict. A node that crashes forgets its recoveries, and goes back only to the orders that it has stored a part of.
 - One blocked write is enough for an abort, so the evidence may show "no answer yet" for others.
 - A coordinator that has no answer about the record aborts as soon as it hears that a write is refused or was found missing, and sends the verdict to the order's other lots. Its evidence begins "no answer yet, but lists". A coordinator is any node that took the order or a retry and hasn't crashed since, recovering or not. Every other node has to read the record first.

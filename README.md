@@ -4,6 +4,8 @@ A pharmacy order reserves stock from several lots, each on its own node. The coo
 
 A node that finds an order abandoned *recovers* it. It reads the record and checks each listed write. A check that finds its write missing blocks that write for good, so the verdict can't be overturned by a late packet.
 
+A coordinator starts a recovery if it has no verdict after 100 ms, or three times the scenario's longest latency if that's more. Delays don't count. The keeper of the record waits twice as long, and another lot four times. Each of these waits is capped at 60,000 ms. So if the latency can be above 60,000 ms, a check may overtake a write, and fail an order that had nothing wrong with it.
+
 A customer who hears nothing can *retry*, at any node. That node sends the same record and writes under the same names, so nothing is reserved twice. The order and each of its retries count as a *try*.
 
 A *coordinator* is any node that took the order or a retry, and hasn't crashed since. It knows what the record lists. So if it hears that a lot has turned away a listed write, it fails the order at once, even with no answer about the record, and sends the verdict to the other lots. The evidence then begins `record at aspirin: no answer yet, but lists w1 w2 w3`, as in scenarios/refused.txt.
@@ -95,7 +97,7 @@ The proofs begin with a scenario's lots and orders as they were read, and end wi
 
 ## What's only tested
 
-- That a run ends at all, which under random loss depends on chance, and that an order succeeds, in one round trip, if there's stock and nothing goes wrong.
+- That a run ends at all, which under random loss depends on chance, and that an order succeeds, in one round trip, if there's stock, nothing goes wrong and the latency is at most 60,000 ms.
 - That each of a scenario's orders and retries is placed, that a node answers just once for all the tries that it's holding, and that what it tells a customer reaches the report, in that same millisecond.
 - That a node sends its verdict to the order's other lots, unless it found the record missing, and that only a coordinator decides without an answer about the record.
 - Reading scenarios, and the simulation's timing: when packets arrive and alarms ring, when and where automatic retries go, and how often chance strikes.

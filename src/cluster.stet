@@ -174,9 +174,9 @@ spec fn is_true(nodes: [Node], transaction: Transaction, finding: Finding) -> Bo
   source < nodes.size and nodes[source].has_decided(transaction, finding)
 }
 
-// Makes a node for each lot.
-pub fn Cluster.new(stocks: [Quantity]) -> Cluster {
-  Cluster { nodes: List.filled_by(stocks.size, id => Node.new(id, stocks[id])) }
+// Makes a node for each lot. The latency only sets their alarms, and needn't be true.
+pub fn Cluster.new(stocks: [Quantity], longest_latency: Duration) -> Cluster {
+  Cluster { nodes: List.filled_by(stocks.size, id => Node.new(id, stocks[id], longest_latency)) }
 }
 
 // Whether the record and all that it lists are stored. No node can see this, and none has to have

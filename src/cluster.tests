@@ -9,7 +9,7 @@ const coordinator: NodeId = 3
 // The test's own record of an order.
 data Placed { transaction: Transaction, sent: List<Write> }
 
-fn new_cluster() -> Cluster { Cluster.new([stock, stock, stock, 0]) }
+fn new_cluster() -> Cluster { Cluster.new([stock, stock, stock, 0], 10ms) }
 
 fn Placed.wanted(self, lot: NodeId) -> Int {
   @sent.last_where(write => write.lot == lot)?.quantity else 0

@@ -6,12 +6,20 @@ import ./lot { Lot, keeps_fates }
 import ./messages { Effect, Input, Message }
 import ./writes { Listing, NodeId, Quantity, Record, Transaction, Write }
 
-// How long a node waits for a verdict before it starts a recovery. Safety doesn't depend on these.
-// They differ so that one recovery usually finishes before the next begins.
-const coordinator_patience = 100ms
-const keeper_patience = 200ms
-const lot_patience = 400ms
-const longest_retry_wait = 1m
+const longest_wait = 1m
+
+// The roles differ in patience so that one recovery usually finishes before the next begins.
+table Role    | factor: Int {
+  coordinator | 1
+  keeper      | 2
+  lot         | 4
+}
+
+// How long a node waits for a verdict before it starts a recovery. Safety doesn't depend on this,
+// but a check that's sent too soon can overtake a write, and so fail a good order.
+fn Role.patience(self, longest_latency: Duration) -> Duration {
+  min(max(100ms, longest_latency * 3) * @factor, longest_wait)
+}
 
 // A transaction whose verdict the node is waiting for.
 type Inquiry {
@@ -20,7 +28,7 @@ type Inquiry {
   is_recovering: Bool = false,
   retry_wait: Duration = 100ms,
 }
-  claim 100ms <= @retry_wait <= longest_retry_wait
+  claim 100ms <= @retry_wait <= longest_wait
 
   // Until the record has an answer, a coordinator knows what it lists, and no other node does.
   claim (@evidence.sent_listing is not none) == (@is_customer_waiting and @evidence.record is none)
@@ -28,6 +36,7 @@ type Inquiry {
 pub type Node {
   pub readonly id: NodeId,
   pub readonly lot: Lot,
+  longest_latency: Duration,
   pub readonly records: Map<Transaction, Record> = Map(),
   pub readonly verdicts: Map<Transaction, Verdict> = Map(),
   pub readonly unsettled: Set<Transaction> = Set(),  // What a restart has to resume.
@@ -159,7 +168,9 @@ spec fn begins_with_reply(effects: [Effect], asker: NodeId, check: Message) -> B
   effects.first() is some(:send(to, reply)) and to == asker and reply.answers(check)
 }
 
-pub fn Node.new(id: NodeId, stock: Quantity) -> Node { Node { id, lot: Lot.new(stock) } }
+pub fn Node.new(id: NodeId, stock: Quantity, longest_latency: Duration) -> Node {
+  Node { id, lot: Lot.new(stock), longest_latency }
+}
 
 pub fn Node.step(edit self, transaction: Transaction, input: Input) -> List<Effect> {
   proved require input is not :packet(_, message) or message.is_for(transaction, @id)
@@ -169,7 +180,7 @@ pub fn Node.step(edit self, transaction: Transaction, input: Input) -> List<Effe
   claim @lot.stock == old @lot.stock
   claim every effect in result { effect.is_well_addressed(transaction) }
 
-  // **No long silence.** These limits are NOTES.md's, so they don't follow the constants above.
+  // **No long silence.** These limits are NOTES.md's, so they don't follow the code above.
   claim every effect in result { effect is not :set_alarm(wait) or 100ms <= wait <= 1m }
 
   // A node makes nothing up. What it remembers or passes on, it was told or has on its own disk.
@@ -329,7 +340,8 @@ fn Node.coordinate(edit self, transaction: Transaction, sent: [Write]) -> List<E
   packets = stage + sent.map(write => Effect.send(write.lot, :write(write)))
 
   // The node may have heard of a blocked write before it knew that the write is listed.
-  verdict = Verdict.of(inquiry.evidence) else return packets + [:set_alarm(coordinator_patience)]
+  verdict = Verdict.of(inquiry.evidence)
+    else return packets + [:set_alarm(Role.coordinator.patience(@longest_latency))]
   packets + @announce(transaction, verdict)
 }
 
@@ -371,7 +383,8 @@ fn Node.watch(edit self, transaction: Transaction) -> List<Effect> {
   if @verdicts.has(transaction) or @inquiries.has(transaction) { return [] }
 
   @inquiries[transaction] = Inquiry {}
-  [:set_alarm(if transaction.keeper == @id { keeper_patience } else { lot_patience })]
+  role: Role = if transaction.keeper == @id { :keeper } else { :lot }
+  [:set_alarm(role.patience(@longest_latency))]
 }
 
 // Starts a recovery, or asks again whatever hasn't been answered.
@@ -381,7 +394,7 @@ fn Node.recover(edit self, transaction: Transaction) -> List<Effect> {
   edit inquiry = @inquiries.get_or_insert(transaction, Inquiry {})
   wait = inquiry.retry_wait
   inquiry.is_recovering = true
-  inquiry.retry_wait = min(wait * 2, longest_retry_wait)
+  inquiry.retry_wait = min(wait * 2, longest_wait)
   checks(transaction, inquiry.evidence) + [:set_alarm(wait)]
 }
 

@@ -21,7 +21,7 @@ fn abort_without_record(reason: Reason) -> Verdict {
 }
 
 test "a coordinator sends everything at once, and reports success on the last answer" {
-  var node = Node.new(0, 0)
+  var node = Node.new(0, 0, 10ms)
   expect node.step(order, :order([to_one, to_two])) == [
     :send(1, :stage(listing())),
     :send(1, :write(to_one)),
@@ -42,7 +42,7 @@ test "a coordinator sends everything at once, and reports success on the last an
 }
 
 test "a coordinator aborts as soon as a write is turned away, recovering or not" {
-  var node = Node.new(0, 0)
+  var node = Node.new(0, 0, 10ms)
   _ = node.step(order, :order([to_one, to_two]))
   if each(false, true) {
     expect node.step(order, :suspicion) == [:send(1, :check_record), :set_alarm(100ms)]
@@ -55,7 +55,7 @@ test "a coordinator aborts as soon as a write is turned away, recovering or not"
 }
 
 test "a coordinator that crashed has to read the record, like any other node" {
-  var node = Node.new(0, 0)
+  var node = Node.new(0, 0, 10ms)
   _ = node.step(order, :order([to_one, to_two]))
   node.crash()
   _ = node.step(order, :suspicion)
@@ -64,7 +64,7 @@ test "a coordinator that crashed has to read the record, like any other node" {
 }
 
 test "a node that knows of a blocked write when it takes a try sends the order, and then aborts" {
-  var node = Node.new(0, 0)
+  var node = Node.new(0, 0, 10ms)
   _ = node.step(order, :suspicion)
   _ = node.hear(:write(to_two, :blocked(:out_of_stock(1))))
   abort = abort_without_record(:out_of_stock(1))
@@ -80,14 +80,14 @@ test "a node that knows of a blocked write when it takes a try sends the order, 
 }
 
 test "a coordinator that crashed has no customer to tell" {
-  var node = Node.new(0, 0)
+  var node = Node.new(0, 0, 10ms)
   _ = node.step(order, :order([to_one, to_two]))
   node.crash()
   expect node.unsettled.keys() == [] and node.step(order, :packet(1, :verdict(commit()))) == []
 }
 
 test "a recovery reads the record, checks each write, and repeats only what's unanswered" {
-  var node = Node.new(3, 0)
+  var node = Node.new(3, 0, 10ms)
   expect node.step(order, :suspicion) == [:send(1, :check_record), :set_alarm(100ms)]
   expect node.hear(:record(:staged(listing())))
     == [:send(1, :check_write(to_one)), :send(2, :check_write(to_two))]
@@ -98,7 +98,7 @@ test "a recovery reads the record, checks each write, and repeats only what's un
 }
 
 test "a node that takes a retry sends it all again, and keeps its findings and its recovery" {
-  var node = Node.new(0, 0)
+  var node = Node.new(0, 0, 10ms)
   first_try = node.step(order, :order([to_one, to_two]))
   _ = node.hear(:record(:staged(listing())))
   _ = node.hear(:write(to_one, :stored))
@@ -109,8 +109,21 @@ test "a node that takes a retry sends it all again, and keeps its findings and i
   expect node.hear(:write(to_two, :stored)).count(effect => effect is :tell_customer(_)) == 1
 }
 
-test "a recovery doubles its wait up to a minute, and never gives up" {
-  var node = Node.new(3, 0)
+test Role.patience {
+  :coordinator, 33ms    => 100ms
+  :coordinator, 34ms    => 102ms
+  :coordinator, 19999ms => 59997ms
+  :coordinator, 20001ms => 1m
+  :keeper, 0ms          => 200ms
+  :keeper, 34ms         => 204ms
+  :keeper, 10001ms      => 1m
+  :lot, 33ms            => 400ms
+  :lot, 34ms            => 408ms
+  :lot, 4294967295ms    => 1m
+}
+
+test "a recovery doubles its wait up to a minute, whatever the latency, and never gives up" {
+  var node = Node.new(3, 0, each(10ms, 8s))
   doubling: List<Int> = [100, 200, 400, 800, 1600, 3200, 6400, 12_800, 25_600, 51_200]
   for wait in doubling + List.filled(100, 60_000) {
     expect node.step(order, :suspicion)
@@ -119,14 +132,14 @@ test "a recovery doubles its wait up to a minute, and never gives up" {
 }
 
 test "a record that was found missing can't land, even after a crash" {
-  var node = Node.new(1, 10)
+  var node = Node.new(1, 10, 10ms)
   expect node.step(order, :packet(2, :check_record)) == [:send(2, :answer(:record(:blocked)))]
   node.crash()
   expect node.step(order, :packet(0, :stage(listing()))) == [:send(0, :answer(:record(:blocked)))]
 }
 
 test "a node watches what it has stored until the verdict comes, across a crash" {
-  var node = Node.new(1, 10)
+  var node = Node.new(1, 10, 10ms)
   request = each(Message.stage(listing()), Message.write(to_one))
   expect node.step(order, :packet(0, request)).last() == :set_alarm(200ms)
   node.crash()
@@ -138,11 +151,11 @@ test "a node watches what it has stored until the verdict comes, across a crash"
 }
 
 test "a node that knows the verdict passes it on" {
-  var node = Node.new(3, 0)
+  var node = Node.new(3, 0, 10ms)
   _ = node.step(order, :packet(0, :verdict(commit())))
   expect node.step(order, :order([to_one, to_two])) == [:tell_customer(commit())]
 
-  var lot = Node.new(2, 10)
+  var lot = Node.new(2, 10, 10ms)
   _ = lot.step(order, :packet(0, :write(to_two)))
   _ = lot.step(order, :packet(0, :verdict(commit())))
   expect lot.step(order, :packet(1, :check_write(to_two))) == [:send(1, :verdict(commit()))]

@@ -379,6 +379,7 @@ table Weather | lines: Str {
   usual       | ""
   lossy       | "lose 30%"
   slow        | "latency 0 to 500\nrepeat 30% after 2000"
+  glacial     | "latency 0 to 200000"
   hasty       | "at 0 recover rx2 via web\nat 0 recover rx3 via app\nat 0 recover rx4 via aspirin"
 }
 

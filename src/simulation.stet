@@ -145,9 +145,10 @@ pub fn run(scenario: Scenario) -> Run {
     every order in 0..scenario.orders.size { has_heard(result.cluster, order) }
   }
 
+  longest_latency = Duration.from_ms(scenario.network.latency.most)
   var simulation = Simulation {
     scenario,
-    cluster: Cluster.new(scenario.nodes.map(node => node.stock else 0)),
+    cluster: Cluster.new(scenario.nodes.map(node => node.stock else 0), longest_latency),
     hosts: List.filled(scenario.nodes.size, Host {}),
     waiting_faults: Map(),
     rng: random.new(scenario.network.seed),

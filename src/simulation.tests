@@ -115,6 +115,11 @@ test "an order commits on a network that's slower than every timeout" {
   expect played.answers() == [(200000, :committed)] and played.reserved() == [2, 3]
 }
 
+test "a packet that takes a whole minute still arrives before its check" {
+  played = run_shop("latency 60000\nat 0 order rx2 via aspirin aspirin 1 insulin 1")
+  expect played.answers() == [(120_000, :committed), (120_000, :committed)]
+}
+
 test "each fault takes one packet, and a recovery asks until it's answered" {
   played = run_shop("""
     lose rx1 answer-w2 to web
