@@ -15,6 +15,8 @@ data Part {
   has_verdict: Bool = false,
   is_recovering: Bool = false,
   has_customer: Bool = false,
+  // When it has to start a recovery, unless it has the verdict by then.
+  recovery_time: Int? = none,
   answers: Set<Text> = Set(),  // Which of the record and the writes it has had an answer about.
 }
 
@@ -39,6 +41,7 @@ type Audit {
   retries: List<Text> = [],     // The same for each line that retries, until it happens.
   first_wait: Int? = none,      // These two are from the last `retry after` line.
   retry_nodes: List<Text> = [],
+  longest_latency: Int = 10,
   down: Set<Text> = Set(),
   now: Int = 0,
 }
@@ -109,6 +112,7 @@ fn Basket.decide(edit self, name: Str, is_check: Bool, unreserved: Int) {
 
 fn Audit.read_scenario(edit self, words: [Str]) {
   if words is ["lot", lot, stock] { @stocks[lot] = number_in(stock) }
+  if words is ["latency", most] | ["latency", _, "to", most] { @longest_latency = number_in(most) }
   if words is ["retry", "after", wait, "via", ..] {
     @first_wait = number_in(wait)
     @retry_nodes = words[4..].map(name => "{name}")
@@ -142,8 +146,14 @@ fn Audit.read_event(edit self, event: Str) {
     }
     ["the", "customer", "retries", order, "via", node] => @read_retry(order, node)
     [node, "crashes"] => @crash(node)
-    [node, "restarts"] => expect @down.swap_remove(node)
+    [node, "restarts"] => {
+      expect @down.swap_remove(node)
+      for order in @baskets.keys() { @watch(order, node) }
+    }
     [node, "starts", "a", "recovery", "of", order] => {
+      expect @baskets[order].part(node).recovery_time == @now
+        or @requests.has("{@now} {order} {node}")
+      @move_recovery(order, node, none)
       edit part = @baskets[order].parts.get_or_insert(node, Part {})
       expect not (@down.has(node) or part.has_verdict or part.is_recovering)
       part.is_recovering = true
@@ -221,12 +231,38 @@ fn Audit.read_try(edit self, order: Str, node: Str, event: Str) {
 
   sent = basket.items.map(item => item.label()).join(", ")
   expect event == "{node} sends {order}: {sent} and the record"
+  if not basket.part(node).is_recovering { @move_recovery(order, node, @recovery_time(1)) }
   @expect_prompt_abort(order, node)
+}
+
+// When a recovery is due at a node that begins to wait now, this many times a coordinator's wait.
+fn Audit.recovery_time(self, times: Int) -> Int {
+  coordinator_wait = if 3 * @longest_latency > 100 { 3 * @longest_latency } else { 100 }
+  @now + min(times * coordinator_wait, 60_000)
+}
+
+// A recovery can't be put off or called off once it's overdue.
+fn Audit.move_recovery(edit self, order: Str, node: Str, time: Int?) {
+  edit part = @baskets[order].parts.get_or_insert(node, Part {})
+  expect part.recovery_time is not some(due) or due >= @now
+  part.recovery_time = time
+}
+
+// A lot begins to wait when it first stores a part of the order, and again when it restarts.
+fn Audit.watch(edit self, order: Str, node: Str) {
+  basket = @baskets[order]
+  part = basket.part(node)
+  if not basket.is_awaited_by(node) or part.is_recovering or part.recovery_time is not none {
+    return
+  }
+
+  @move_recovery(order, node, @recovery_time(if node == basket.items[0].lot { 2 } else { 4 }))
 }
 
 fn Audit.crash(edit self, node: Str) {
   expect @down.add(node)
   for order in @baskets.keys() {
+    @move_recovery(order, node, none)
     edit part = @baskets[order].parts.get_or_insert(node, Part {})
     part.is_recovering = false
     part.has_customer = false
@@ -269,6 +305,7 @@ fn Audit.arrive(edit self, order: Str, packet: Str, node: Str) {
   if not @baskets[order].states.has(name) {
     unreserved = @stocks[node] - @baskets.values().sum(basket => basket.part(node).held)
     @baskets[order].decide(name, is_check: name != packet, unreserved: unreserved)
+    @watch(order, node)
   }
 
   if name == packet and not @baskets[order].is_stored(name) {
@@ -308,6 +345,7 @@ fn Audit.read_evidence(edit self, order: Str, node: Str) {
 
 fn Audit.settle(edit self, order: Str, node: Str) {
   expect @retry_time(@baskets[order]) is not some(time) or time >= @now
+  @move_recovery(order, node, none)
   edit basket = @baskets[order]
   has_customer = basket.part(node).has_customer
   basket.parts[node] = Part { held: basket.sold(node), has_verdict: true }
@@ -326,6 +364,7 @@ fn Audit.expect_tables(self) {
     expect basket.verdict != "none" or basket.states.all((name, _) => not basket.is_stored(name))
     expect basket.tries > 0 and (basket.heard != "nothing" or @first_wait is none)
     expect basket.parts.all((_, part) => not (part.has_customer or part.is_recovering))
+    expect basket.parts.all((_, part) => part.recovery_time is none)
     waited = basket.waited.map(wait => "{wait}") else "-"
     rows.push("{order} {basket.verdict} {basket.heard} {basket.tries} {waited}")
   }
