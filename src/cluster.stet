@@ -113,6 +113,19 @@ spec fn Cluster.tells_customer(self, start: Int, node: NodeId, transaction: Tran
   }
 }
 
+// Whether the node has sent the verdict to every other lot that the customer's order names, at this
+// position in the history or later.
+spec fn Cluster.tells_lots(self, start: Int, decision: Action, verdict: Verdict) -> Bool {
+  @orders.get(decision.transaction) is some(sent) and every write in sent {
+    write.lot == decision.node or any position, action in @history {
+      position >= start
+        and action.node == decision.node
+        and action.transaction == decision.transaction
+        and action.effect == :send(write.lot, :verdict(verdict))
+    }
+  }
+}
+
 // Whether this is what the customer last asked of a lot, and that lot has turned it away.
 spec fn Cluster.cannot_fill(self, transaction: Transaction, write: Write) -> Bool {
   @orders.get(transaction) is some(sent)
@@ -280,6 +293,15 @@ fn Cluster.step(edit self, node: NodeId, transaction: Transaction, input: Input)
 
   claim if (old @nodes)[node].has_customer(transaction) or input is :order(_) {
     @nodes[node].has_customer(transaction) or @tells_customer(old @history.size, node, transaction)
+  }
+
+  // **Every lot is told.** A coordinator sends any verdict that it reaches to all of the order's
+  // other lots, whatever its evidence is.
+  claim if (old @nodes)[node].has_customer(transaction) or input is :order(_) {
+    every position in (old @history.size)..@history.size {
+      @history[position].effect is not :decide(verdict)
+        or @tells_lots(position, @history[position], verdict)
+    }
   }
 
   effects = @nodes[node].step(transaction, input)
