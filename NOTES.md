@@ -18,10 +18,12 @@ None.
 12. Once my coordinator has heard that a lot can't fill my order, I'm told in that millisecond, even if the record's keeper is down.
 13. Each lot that gets that verdict frees the order's stock at once.
 14. With enough stock, no fault, crash or `recover` line, and a latency of at most 60,000 ms, my order succeeds in one round trip.
+15. Whenever a coordinator decides my order, it sends the verdict to all of the order's other lots.
 
 ## Other rules
 - An earlier write comes from naming a lot twice in an order. Another order's write to the lot doesn't stand in either.
-- A recovery that finds the record missing blocks it, like a missing write. Nothing that a node has stored or blocked is ever cleaned up.
+- A recovery that finds the record missing blocks it, like a missing write. Its evidence then names no lots, and a node that isn't a coordinator sends that verdict to none.
+- Nothing that a node has stored or blocked is ever cleaned up.
 - Stock that's held for an undecided order counts as reserved. So another order can be refused for stock that is released a moment later. It doesn't wait.
 - A node takes a retry just as if the order were placed there, and so becomes one of its coordinators. It does nothing if it's down, answers at once if it has the verdict, and otherwise sends the same record and writes, under the same names. A retry can't be timed before its order, but may share its millisecond.
 - A node that takes a retry keeps its findings and any recovery, and its wait as a coordinator starts afresh. If it's recovering, its next checks come then, and its later waits go on doubling from where they were.

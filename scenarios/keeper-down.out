@@ -8,9 +8,6 @@
     220 ms  web decides that rx1 is ABORTED
                 record at aspirin: found missing, and blocked for good
     220 ms  web tells the customer that rx1 failed
-    410 ms  insulin starts a recovery of rx1
-    430 ms  insulin decides that rx1 is ABORTED
-                record at aspirin: found missing, and blocked for good
 
 order  verdict  customer heard  tries  waited
 rx1    aborted  failed              1     220

@@ -24,14 +24,14 @@ fn Role.patience(self, longest_latency: Duration) -> Duration {
 // A transaction whose verdict the node is waiting for.
 type Inquiry {
   evidence: Evidence = Evidence {},
-  is_customer_waiting: Bool = false,
+  listing: Listing? = none,  // Only a coordinator has this, and its customer is waiting.
   is_recovering: Bool = false,
   retry_wait: Duration = 100ms,
 }
   claim 100ms <= @retry_wait <= longest_wait
 
-  // Until the record has an answer, a coordinator knows what it lists, and no other node does.
-  claim (@evidence.sent_listing is not none) == (@is_customer_waiting and @evidence.record is none)
+  // Until the record has an answer, a coordinator's word for what it lists is part of the evidence.
+  claim @evidence.sent_listing == if @evidence.record is none { @listing } else { none }
 
 pub type Node {
   pub readonly id: NodeId,
@@ -72,9 +72,9 @@ pub spec fn Node.cites(self, transaction: Transaction, finding: Finding) -> Bool
     or (@verdicts.get(transaction) is some(verdict) and verdict.evidence.cites(finding))
 }
 
-// Whether the node's evidence takes a coordinator's word for what the record lists.
+// Whether the node takes a coordinator's word for what the record lists.
 pub spec fn Node.presumes(self, transaction: Transaction, listing: Listing) -> Bool {
-  (@inquiries.get(transaction) is some(inquiry) and inquiry.evidence.sent_listing == listing)
+  @listing(transaction) == listing
     or (@verdicts.get(transaction) is some(verdict) and verdict.evidence.sent_listing == listing)
 }
 
@@ -103,8 +103,13 @@ pub spec fn keeps_decisions(before: Node, after: Node) -> Bool {
 
 pub spec fn Node.awaits(self, transaction: Transaction) -> Bool { @inquiries.has(transaction) }
 
+// What the node put in the record, if it's a coordinator that has no verdict yet.
+pub spec fn Node.listing(self, transaction: Transaction) -> Listing? {
+  (try @inquiries.get(transaction)).listing
+}
+
 pub spec fn Node.has_customer(self, transaction: Transaction) -> Bool {
-  @inquiries.get(transaction) is some(inquiry) and inquiry.is_customer_waiting
+  @listing(transaction) is not none
 }
 
 // Whether the node awaits a verdict, if it holds stock for want of one. A crash breaks this until
@@ -333,7 +338,7 @@ fn Node.coordinate(edit self, transaction: Transaction, sent: [Write]) -> List<E
 
   listing = Listing.of(sent)
   edit inquiry = @inquiries.get_or_insert(transaction, Inquiry {})
-  inquiry.is_customer_waiting = true
+  inquiry.listing = listing
   if inquiry.evidence.record is none { inquiry.evidence.sent_listing = listing }
 
   stage: List<Effect> = [:send(transaction.keeper, :stage(listing))]
@@ -423,7 +428,10 @@ fn Node.announce(edit self, transaction: Transaction, verdict: Verdict) -> List<
   proved require @can_keep(transaction, verdict)
   claim if (old self).has_customer(transaction) { result.has(:tell_customer(verdict)) }
 
-  others = verdict.evidence.listed().filter(write => write.lot != @id)
+  // If the record is missing, the evidence names no lots, and only a coordinator knows them.
+  listing = @inquiries[transaction].listing
+  listed = if listing is some(sent) { sent.writes[..] } else { verdict.evidence.listed() }
+  others = listed.filter(write => write.lot != @id)
   decision: List<Effect> = [:decide(verdict)]
   decision
     + @settle(transaction, verdict)
@@ -439,5 +447,5 @@ fn Node.settle(edit self, transaction: Transaction, verdict: Verdict) -> List<Ef
   @verdicts[transaction] = verdict
   _ = @unsettled.swap_remove(transaction)
   inquiry = @inquiries.swap_remove(transaction) else return []
-  if inquiry.is_customer_waiting { [:tell_customer(verdict)] } else { [] }
+  if inquiry.listing is not none { [:tell_customer(verdict)] } else { [] }
 }

@@ -54,6 +54,16 @@ test "a coordinator aborts as soon as a write is turned away, recovering or not"
     == [:decide(abort), :tell_customer(abort), :send(1, :verdict(abort)), :send(2, :verdict(abort))]
 }
 
+test "only a coordinator sends the lots its verdict on a missing record" {
+  is_coordinator = each(true, false)
+  var node = Node.new(each(0, 1, 2), 0, 10ms)
+  _ = node.step(order, if is_coordinator { :order([to_one, to_two]) } else { :suspicion })
+  abort = Verdict.of(Evidence { record: :blocked }) else panic("the record is blocked")
+  told = [1, 2].filter(lot => is_coordinator and lot != node.id)
+  expect node.hear(:record(:blocked)).filter(effect => effect is :send(_, _))
+    == told.map(lot => Effect.send(lot, :verdict(abort)))
+}
+
 test "a coordinator that crashed has to read the record, like any other node" {
   var node = Node.new(0, 0, 10ms)
   _ = node.step(order, :order([to_one, to_two]))
