@@ -113,16 +113,29 @@ spec fn Cluster.tells_customer(self, start: Int, node: NodeId, transaction: Tran
   }
 }
 
+// Whether the node has sent the message, at this position in the history or later.
+spec fn Cluster.sends(
+  self,
+  start: Int,
+  node: NodeId,
+  transaction: Transaction,
+  to: NodeId,
+  message: Message,
+) -> Bool {
+  any position, action in @history {
+    position >= start
+      and action.node == node
+      and action.transaction == transaction
+      and action.effect == :send(to, message)
+  }
+}
+
 // Whether the node has sent the verdict to every other lot that the customer's order names, at this
 // position in the history or later.
 spec fn Cluster.tells_lots(self, start: Int, decision: Action, verdict: Verdict) -> Bool {
   @orders.get(decision.transaction) is some(sent) and every write in sent {
-    write.lot == decision.node or any position, action in @history {
-      position >= start
-        and action.node == decision.node
-        and action.transaction == decision.transaction
-        and action.effect == :send(write.lot, :verdict(verdict))
-    }
+    write.lot == decision.node
+      or @sends(start, decision.node, decision.transaction, write.lot, :verdict(verdict))
   }
 }
 
@@ -250,6 +263,19 @@ pub fn Cluster.suspect(edit self, node: NodeId, transaction: Transaction) {
     if @nodes[node].needs(transaction, check) {
       any position in (old @history.size)..@history.size {
         @history[position].effect is :send(_, sent) and sent == check
+      }
+    }
+  }
+
+  // **No waiting for the keeper.** A coordinator that's recovering already asks each other lot
+  // about the customer's last write to it, until it has an answer, whatever has become of the
+  // record.
+  spec asker = old @nodes[node]
+  claim if asker.has_customer(transaction) and asker.is_recovering(transaction) {
+    @orders.get(transaction) is some(sent) and every write: Write {
+      if last_write_to(sent, write.lot) == write and write.lot != transaction.keeper {
+        asker.has_answer(transaction, :check_write(write))
+          or @sends(old @history.size, node, transaction, write.lot, :check_write(write))
       }
     }
   }
