@@ -19,6 +19,7 @@ None.
 13. Each lot that gets that verdict frees the order's stock at once.
 14. With enough stock, no fault, crash or `recover` line, and a latency of at most 60,000 ms, my order succeeds in one round trip.
 15. Whenever a coordinator decides my order, it sends the verdict to all of the order's other lots.
+16. Even while the keeper is down, a recovering coordinator keeps asking the other lots about each listed write that it has no answer about.
 
 ## Other rules
 - An earlier write comes from naming a lot twice in an order. Another order's write to the lot doesn't stand in either.
@@ -38,7 +39,7 @@ None.
 - A coordinator that has no answer about the record aborts as soon as it hears that a write is refused or was found missing, and sends the verdict to the order's other lots. Its evidence begins "no answer yet, but lists". A coordinator is any node that took the order or a retry and hasn't crashed since, recovering or not. Every other node has to read the record first.
 - Only a listed write counts for that. If an earlier write to the same lot is turned away, the order can still commit, so failing it would break rules 1 and 2.
 - A node that has already heard of such a write when it takes a try sends the order, and then aborts at once, before even its packets to itself arrive. A node keeps the answers that it hears only while it's coordinating, recovering or has stored a part of the order, and a crash loses them.
-- A recovery checks no write until it has read the record, even at a coordinator. So if a lot's refusal is lost while the keeper is down, the customer waits for the keeper or a retry.
+- With no answer about the record, a recovery first checks only that. Each time that a coordinator repeats this check, it then also checks, in order, each listed write that it has no answer about, except the keeper's. It's a repeat even if the recovery began before the node took a try, or a `recover` line sets it off. Any other node checks no write until it has read the record.
 - Beside a write that was found missing, the report names the order's latest earlier write that the lot has stored, if there is one.
 - A write that's refused for want of stock is refused for good, even if a retry comes when there's stock again, and aborts its order if it's listed.
 - Until a lot has the verdict, it holds the largest quantity that it has stored for the order. An earlier write that arrives after a later one was stored or blocked is refused.

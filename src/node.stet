@@ -398,15 +398,25 @@ fn Node.recover(edit self, transaction: Transaction) -> List<Effect> {
 
   edit inquiry = @inquiries.get_or_insert(transaction, Inquiry {})
   wait = inquiry.retry_wait
+  is_repeat = inquiry.is_recovering
   inquiry.is_recovering = true
   inquiry.retry_wait = min(wait * 2, longest_wait)
-  checks(transaction, inquiry.evidence) + [:set_alarm(wait)]
+  checks(transaction, inquiry.evidence, is_repeat) + [:set_alarm(wait)]
 }
 
-// Only the record says which writes to check, so it comes first.
-fn checks(transaction: Transaction, evidence: Evidence) -> List<Effect> {
-  if evidence.record is none { return [:send(transaction.keeper, :check_record)] }
-  evidence.unanswered().map(write => Effect.send(write.lot, :check_write(write)))
+// The record says which writes to check, so it comes first. But a coordinator's evidence lists them
+// already, so if it has to ask the keeper again, it asks the other lots too.
+fn checks(transaction: Transaction, evidence: Evidence, is_repeat: Bool) -> List<Effect> {
+  if evidence.record is not none { return write_checks(evidence.unanswered()) }
+
+  record_check: List<Effect> = [:send(transaction.keeper, :check_record)]
+  if not is_repeat { return record_check }
+  record_check
+    + write_checks(evidence.unanswered().filter(write => write.lot != transaction.keeper))
+}
+
+fn write_checks(writes: [Write]) -> List<Effect> {
+  writes.map(write => Effect.send(write.lot, :check_write(write)))
 }
 
 fn Node.learn(edit self, transaction: Transaction, finding: Finding) -> List<Effect> {
@@ -420,7 +430,11 @@ fn Node.learn(edit self, transaction: Transaction, finding: Finding) -> List<Eff
   if finding is :write(_, :stored) and inquiry.evidence.has_too_few_answers() { return [] }
   if Verdict.of(inquiry.evidence) is some(verdict) { return @announce(transaction, verdict) }
 
-  if inquiry.is_recovering and is_first_record { checks(transaction, inquiry.evidence) } else { [] }
+  if inquiry.is_recovering and is_first_record {
+    write_checks(inquiry.evidence.unanswered())
+  } else {
+    []
+  }
 }
 
 // Nobody waits for these messages, or repeats them. A lot that misses one recovers by itself.

@@ -107,6 +107,32 @@ test "a recovery reads the record, checks each write, and repeats only what's un
   expect node.hear(:write(to_two, :stored)).first() == :decide(commit())
 }
 
+test "a coordinator that repeats its check of the record asks the other lots too, in order" {
+  to_three = Write { lot: 3, sequence: 3, quantity: 1 }
+  var node = Node.new(0, 0, 10ms)
+
+  // The recovery may have begun before the node was a coordinator.
+  is_recovery_first = each(false, true)
+  if not is_recovery_first { _ = node.step(order, :order([to_one, to_two, to_three])) }
+  expect node.step(order, :suspicion) == [:send(1, :check_record), :set_alarm(100ms)]
+  if is_recovery_first { _ = node.step(order, :order([to_one, to_two, to_three])) }
+
+  expect node.step(order, :suspicion) == [
+    :send(1, :check_record),
+    :send(2, :check_write(to_two)),
+    :send(3, :check_write(to_three)),
+    :set_alarm(200ms),
+  ]
+  expect node.hear(:write(to_two, :stored)) == []
+  expect node.step(order, :suspicion)
+    == [:send(1, :check_record), :send(3, :check_write(to_three)), :set_alarm(400ms)]
+
+  // A crash makes it like any other node.
+  node.crash()
+  _ = node.step(order, :suspicion)
+  expect node.step(order, :suspicion) == [:send(1, :check_record), :set_alarm(200ms)]
+}
+
 test "a node that takes a retry sends it all again, and keeps its findings and its recovery" {
   var node = Node.new(0, 0, 10ms)
   first_try = node.step(order, :order([to_one, to_two]))
