@@ -153,6 +153,41 @@ test "a repeated packet is announced, and then arrives twice" with scenarios {
   })
 }
 
+test "a comment ends at a lone carriage return" with scenarios {
+  with_tool(() => {
+    input = "# A small shop\rlot aspirin 10 # a box\r\nnode web # the counter\r"
+      + "at 0 order rx1 via web aspirin 2\nat 50 order rx2 via web aspirin 3\r"
+    stdout = """
+            0 ms  web sends rx1: w1 (2 aspirin) and the record
+           10 ms  rx1 is now committed, though no node knows it yet
+           20 ms  web decides that rx1 is COMMITTED
+                      record at aspirin: stored, and lists w1
+                      w1 (2 aspirin): stored
+           20 ms  web tells the customer that rx1 succeeded
+           50 ms  web sends rx2: w1 (3 aspirin) and the record
+           60 ms  rx2 is now committed, though no node knows it yet
+           70 ms  web decides that rx2 is COMMITTED
+                      record at aspirin: stored, and lists w1
+                      w1 (3 aspirin): stored
+           70 ms  web tells the customer that rx2 succeeded
+
+      order  verdict    customer heard  tries  waited
+      rx1    committed  succeeded           1      20
+      rx2    committed  succeeded           1      20
+
+      lot      stock  reserved
+      aspirin     10         5
+
+      customer heard  orders  median wait  longest wait
+      succeeded            2           20            20
+      failed               0            -             -
+      nothing              0            -             -
+
+      """
+    expect run_command("run -", input: input) == CommandResult { stdout }
+  })
+}
+
 test "a random scenario can be saved, and plays the same again" with scenarios {
   with_tool(() => {
     saved = run_command("random --seed 5 --orders 3 --lots 7 --scenario").stdout
