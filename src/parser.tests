@@ -60,6 +60,36 @@ test "of two lines about the same part of the network, the later counts" {
   expect parse(earlier + later).network == parse(later).network
 }
 
+table Ending      | text: Str {
+  line_feed       | "\n"
+  carriage_return | "\r"
+  both            | "\r\n"
+}
+
+type Filling = blank | comment | statement | statement_and_comment
+
+test "each ending ends exactly one line, however they're mixed" (lines: List<(Filling, Ending)>) {
+  var text = "", names = List<Text>()
+  for at, (filling, ending) in lines {
+    if filling is :statement | :statement_and_comment {
+      names.push("n{at}")
+      text.add("node n{at}")
+    }
+
+    if filling is :comment | :statement_and_comment { text.add("# node hidden") }
+
+    // With nothing between them, a carriage return and a line feed would be one ending.
+    if text.ends_with("\r") and ending is :line_feed { text.add(" ") }
+    text.add(ending.text)
+  }
+
+  expect parse(text).nodes.map(node => node.name) == names
+  expect parse(text + "node") fails BadLine {
+    number: lines.size + 1,
+    problem: "expected `node NAME`",
+  }
+}
+
 // What's wrong with a line that's added to the shop.
 fn problem_with(line: Str) -> Text {
   _ = parse(shop + line) catch bad {
