@@ -47,7 +47,7 @@ scenarios/ has more, each with its output beside it.
 
 ## Scenarios
 
-Each line is a statement, and `#` starts a comment. Times are in milliseconds. A name has to be introduced before it's used.
+Each line is a statement, and `#` starts a comment. A line ends with a line feed, a carriage return, or a carriage return and then a line feed. Times are in milliseconds. A name has to be introduced before it's used.
 
 | Statement | Meaning |
 |-|-|

@@ -32,8 +32,10 @@ table Statement | form: Str {
 pub fn parse(text: Str) -> Scenario {
   claim if succeeds { result.is_numbered() }
 
+  // lines() doesn't take a lone carriage return for the end of a line.
+  with_line_feeds = text.replace("\r\n", "\n").replace("\r", "\n")
   var parser = Parser {}
-  for index, line in text.lines() {
+  for index, line in with_line_feeds.lines() {
     words = line.cut('#').0.words().list()
     parser.read(words) catch problem {
       fail BadLine { number: index + 1, problem: problem.message }
