@@ -232,6 +232,14 @@ test "--retry takes a wait from 1 to 60000" with scenarios {
   })
 }
 
+test "a count that's out of range is refused with the range that's accepted" with scenarios {
+  (option, range) = each(("--lots 4294967296", "1 to 4294967295"), ("--orders -1", "0 to 25000000"))
+  with_tool(() => {
+    refusal = run_command("random {option}")
+    expect refusal.exit_code == 2 and refusal.stdout == "" and refusal.stderr.contains(range)
+  })
+}
+
 test "a fault that never happens is pointed out" with scenarios {
   with_tool(() => {
     input = "lot aspirin 1\nnode web\nat 0 order rx1 via web aspirin 1\nlose rx1 w1 to web"
