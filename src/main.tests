@@ -1,5 +1,6 @@
 // These tests run the real main on a simulated machine.
 import server/scenarios { CommandResult, run_command, start_command }
+import ./ranges { expect_true_range }
 
 // Each scenario, NAME.txt, is followed by what it prints, NAME.out.
 const samples = embed "../scenarios/"
@@ -238,6 +239,20 @@ test "a count that's out of range is refused with the range that's accepted" wit
     refusal = run_command("random {option}")
     expect refusal.exit_code == 2 and refusal.stdout == "" and refusal.stderr.contains(range)
   })
+}
+
+// Only reads the option, since the largest runs are too large to play.
+fn problem_with(option: Str, value: Str) -> Text? {
+  _ = cli.parse<RandomOptions>("lotcommit", [option, value]) catch e { return "{e}" }
+  none
+}
+
+test "a message about an option offers just the numbers that it accepts" {
+  option = each("--seed", "--orders", "--lots", "--retry")
+  value = each("x", "-1", "0", "60001", "25000001", "4294967296", "18446744073709551616")
+  if problem_with(option, value) is some(message) and message.bytes.any(byte => byte.is_digit()) {
+    expect_true_range(message, number => problem_with(option, "{number}") is none)
+  }
 }
 
 test "a fault that never happens is pointed out" with scenarios {

@@ -1,3 +1,4 @@
+import ./ranges { expect_true_range }
 import ./scenario { Network }
 
 const shop = "lot aspirin 10\nlot insulin 0\nnode web\nat 0 order rx1 via web aspirin 1\n"
@@ -127,6 +128,39 @@ test problem_with {
   "delay 101% by 5"                     => "this percentage is a whole number from 0 to 100, not `101`"
   "repeat 5 after 5"                    => "expected a chance such as 5%, not `5`"
   "seed x"                              => "a seed is a whole number from 0 to 18446744073709551615, not `x`"
+}
+
+fn refusal(text: Str) -> Text? {
+  _ = parse(text) catch bad { return bad.problem }
+  none
+}
+
+test "a message about a number offers just the ones that are accepted in its place" {
+  line = each(
+    "lot gauze N",
+    "at N order rx3 via web aspirin 1",
+    "at 1 order rx3 via web aspirin N",
+    "at N retry rx2 via web",
+    "at N recover rx2 via web",
+    "at N crash web for 1",
+    "at 1 crash web for N",
+    "retry after N via web",
+    "delay rx1 w1 to aspirin by N",
+    "repeat rx1 w1 to aspirin after N",
+    "lose N%",
+    "delay N% by 1",
+    "delay 1% by N",
+    "repeat N% after 1",
+    "repeat 1% after N",
+    "latency N",
+    "latency N to 7",
+    "latency 7 to N",
+    "seed N",
+  )
+  text = shop + "at 100 order rx2 via web aspirin 1\n" + line
+  message = refusal(text.replace("N", each("x", "-1", "18446744073709551616")))
+    else panic("that's in no range")
+  expect_true_range(message, number => refusal(text.replace("N", "{number}")) is none)
 }
 
 test "an order needs whole pairs, and at least one" {
