@@ -50,4 +50,5 @@ None.
 - What a node sends to itself arrives at once, before any of those, and no fault touches it.
 - A packet has at most one mishap. A fault that names it comes first, and then the chances of loss, delay and repeat, in that order. Several faults for the same packet take one sending each, and a fault that never happens gets a note in the report.
 - Of two `seed`, `latency` or `retry after` lines, or two chances of one kind, the later counts. A `retry after` line covers all orders, wherever it stands, but comes below the nodes that it names.
-- A scenario's times, stocks and quantities go up to 4,294,967,295, and a quantity is at least 1. So that its times fit, `random` makes at most 25,000,000 orders.
+- A scenario's times, stocks and quantities go up to 4,294,967,295, and a quantity is at least 1. So that its times fit, `random` makes 0 to 25,000,000 orders, and it takes 1 to 4,294,967,295 lots.
+- A message that gives a range gives just the numbers that are accepted in that place. So a retry's time starts at its order's, and the shortest latency ends at the longest.

@@ -2,14 +2,15 @@
 import random
 import ./scenario { CustomerWait }
 
-pub type LotCount = u32 where it >= 1
+// The counts are Ints, since an option's message would give a narrower type's range as its own.
+pub type LotCount = Int where 1 <= it <= 4_294_967_295
 
 const drugs: List<Text> = ["aspirin", "insulin", "warfarin", "codeine", "lithium", "heparin"]
 const coordinators: List<Text> = ["web", "app"]
 const order_spacing = 150
 
 // The last order's time, and a crash soon after it, have to fit in a scenario's times.
-pub type OrderCount = u32 where it <= 25_000_000, "a scenario has time for at most 25000000"
+pub type OrderCount = Int where 0 <= it <= 25_000_000
 
 expect OrderCount.of(25_000_000) is not none and OrderCount.of(25_000_001) is none
 
@@ -24,7 +25,7 @@ pub fn generate(
 
   // There's about enough stock for the orders that commit, so some lots run out.
   lots = List.filled_by(lot_count, lot_name)
-  share = 4 * Int(order_count) / lot_count + 5
+  share = 4 * order_count / lot_count + 5
   for lot in lots { text.add("lot {lot} {rng.between(share / 2, share)}\n") }
   for coordinator in coordinators { text.add("node {coordinator}\n") }
   if retry_wait is some(wait) {
@@ -34,7 +35,7 @@ pub fn generate(
   text.add("\n")
 
   nodes = lots + coordinators
-  for index in 0..Int(order_count) {
+  for index in 0..order_count {
     time = index * order_spacing + rng.below(order_spacing)
     order = "rx{index + 1}"
     coordinator = pick(edit rng, coordinators)

@@ -51,7 +51,7 @@ fn Parser.read(edit self, words: [Str]) {
     ["lot", name, stock] => @add_node(name, some(number(stock, "a stock", least: 0)))
     ["node", name] => @add_node(name, none)
     ["at", word, ..] => {
-      time = millis(word)
+      time = @time_of(words[2..], word)
       cue = Cue { time, act: @act(time, words[2..]) }
       @scenario.cues.push(cue)
     }
@@ -84,6 +84,15 @@ fn misuse(keyword: Str) -> Problem {
 
   known = Statement.all.map(statement => statement.name).join(", ")
   Problem { message: "`{keyword}` isn't a statement, which begins with one of: {known}" }
+}
+
+// A retry can't come before its order, so the message about its time mustn't offer that.
+fn Parser.time_of(self, act: [Str], word: Str) -> Millis {
+  millis(word) catch problem {
+    ["retry", order, ..] = act else fail problem
+    placed = @scenario.orders[@transaction(order).number].time
+    fail out_of_range(word, "the time of a retry of {order}", placed, Millis.max_value())
+  }
 }
 
 fn Parser.act(edit self, time: Millis, words: [Str]) -> Act {
@@ -192,7 +201,10 @@ fn check_name(name: Str) {
 }
 
 fn latency(least: Str, most: Str) -> Latency {
-  low = millis(least)
+  low = millis(least) catch _ {
+    fail out_of_range(least, "the shortest latency", 0, millis(most))
+  }
+
   Latency { least: low, most: number(most, "the longest latency", least: low) }
 }
 
@@ -210,5 +222,9 @@ fn millis(word: Str) -> Millis { number(word, "a time in milliseconds", least: 0
 
 fn number(word: Str, what: Str, least: u32, most: u32 = u32.max_value()) -> u32 {
   if word.to_u64() is some(value) and least <= value <= most { return u32(value) }
-  fail Problem { message: "{what} is a whole number from {least} to {most}, not `{word}`" }
+  fail out_of_range(word, what, least, most)
+}
+
+fn out_of_range(word: Str, what: Str, least: u32, most: u32) -> Problem {
+  Problem { message: "{what} is a whole number from {least} to {most}, not `{word}`" }
 }

@@ -122,6 +122,9 @@ test problem_with {
   "retry after 5 via"                   => "expected `retry after TIME via NODE...`"
   "retry after 5 via web app"           => "no earlier line has a lot or node named `app`"
   "retry after 5 via web aspirin web"   => "`web` is listed twice"
+  "at x retry rx1 via web"              => "the time of a retry of rx1 is a whole number from 0 to 4294967295, not `x`"
+  "latency x"                           => "a time in milliseconds is a whole number from 0 to 4294967295, not `x`"
+  "latency x to 3"                      => "the shortest latency is a whole number from 0 to 3, not `x`"
   "latency 9 to 3"                      => "the longest latency is a whole number from 9 to 4294967295, not `3`"
   "lose rx1 w2 to aspirin"              => "rx1 has no packet `w2`, only record, check-record, answer-record, verdict, w1, check-w1, answer-w1"
   "lose 100%"                           => "this percentage is a whole number from 0 to 99, not `100`"
