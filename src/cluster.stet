@@ -4,7 +4,7 @@ part progress
 
 import ./evidence { Finding, Verdict }
 import ./messages { Effect, Input, Message }
-import ./node { Node, keeps_answers, keeps_decisions }
+import ./node { Node, announces, keeps_answers, keeps_decisions }
 import ./writes { Listing, NodeId, Quantity, Transaction, Write, last_write_to, wanted }
 
 // Something that a node did.
@@ -283,6 +283,7 @@ pub fn Cluster.suspect(edit self, node: NodeId, transaction: Transaction) {
   claim if @nodes[node].awaits(transaction) { @sets_alarm(old @history.size, node, transaction) }
 
   @step(node, transaction, :suspicion)
+  proof coordinators_need_every_answer(self, node, transaction)
 }
 
 // Crashes a node and starts it again. While it's down, the driver just gives it nothing to do.
@@ -326,7 +327,7 @@ fn Cluster.step(edit self, node: NodeId, transaction: Transaction, input: Input)
   claim if (old @nodes)[node].has_customer(transaction) or input is :order(_) {
     every position in (old @history.size)..@history.size {
       @history[position].effect is not :decide(verdict)
-        or @tells_lots(position, @history[position], verdict)
+        or @tells_lots(old @history.size, @history[position], verdict)
     }
   }
 
@@ -343,6 +344,40 @@ fn Cluster.step(edit self, node: NodeId, transaction: Transaction, input: Input)
   }
 
   @history.append(effects.map(effect => Action { node, transaction, effect }))
+  prove every effect in effects {
+    effect is not :send(to, message) or @sends(old @history.size, node, transaction, to, message)
+  }
+
+  spec listing = if input is :order(sent) {
+    some(Listing.of(sent))
+  } else {
+    (old @nodes)[node].listing(transaction)
+  }
+
+  prove if listing is some(listed) {
+    is_ordered(@orders, transaction, listed) and announces(effects, node, listed)
+  }
+
+  proof listings_name_every_lot(@orders, transaction, listing)
+}
+
+// A lot that an order names twice is still listed, by its last write.
+proof fn listings_name_every_lot(orders: Orders, transaction: Transaction, listing: Listing?) {
+  claim if listing is some(listed)
+      and orders.get(transaction) is some(sent)
+      and listed.stands_for(sent) {
+    every write in sent {
+      any last in listed.writes { last.lot == write.lot }
+    }
+  }
+
+  if listing is some(listed) and orders.get(transaction) is some(sent) and listed.stands_for(sent) {
+    prove every write in sent {
+      last_write_to(sent, write.lot) is some(last)
+        and last.lot == write.lot
+        and listed.writes.has(last)
+    }
+  }
 }
 
 // The lemmas below hold for every Cluster, and so after any delays, repeats, losses and crashes.
@@ -511,6 +546,36 @@ proof fn refusals_end_the_wait(cluster: Cluster, id: NodeId, transaction: Transa
     if evidence.sent_listing is some(listing) {
       prove node.presumes(transaction, listing)
       prove listing.stands_for(sent)
+    }
+  }
+}
+
+// A coordinator lists the customer's last write to each lot, and so does a record that it has read.
+proof fn coordinators_need_every_answer(cluster: Cluster, id: NodeId, transaction: Transaction) {
+  require id < cluster.nodes.size
+
+  spec node = cluster.nodes[id]
+  claim if node.listing(transaction) is some(listing) {
+    cluster.orders.get(transaction) is some(sent) and every write: Write {
+      if last_write_to(sent, write.lot) == write {
+        listing.writes.has(write)
+          and (node.has_answer(transaction, :check_write(write))
+            or node.needs(transaction, :check_record)
+            or node.needs(transaction, :check_write(write)))
+      }
+    }
+  }
+
+  if node.listing(transaction) is some(listing)
+      and node.findings(transaction) is some(evidence)
+      and cluster.orders.get(transaction) is some(sent) {
+    prove node.presumes(transaction, listing)
+    prove listing.stands_for(sent)
+    prove node.is_prompt()
+    prove not evidence.shows(:aborted)
+    if evidence.record is some(:staged(staged)) {
+      prove is_true(cluster.nodes, transaction, :record(:staged(staged)))
+      prove staged.stands_for(sent)
     }
   }
 }

@@ -173,6 +173,15 @@ spec fn begins_with_reply(effects: [Effect], asker: NodeId, check: Message) -> B
   effects.first() is some(:send(to, reply)) and to == asker and reply.answers(check)
 }
 
+// Whether any verdict that's decided is sent to each listed lot but the decider.
+pub spec fn announces(effects: [Effect], decider: NodeId, listing: Listing) -> Bool {
+  every effect in effects {
+    effect is not :decide(verdict) or every write in listing.writes {
+      write.lot == decider or effects.has(:send(write.lot, :verdict(verdict)))
+    }
+  }
+}
+
 pub fn Node.new(id: NodeId, stock: Quantity, longest_latency: Duration) -> Node {
   Node { id, lot: Lot.new(stock), longest_latency }
 }
@@ -277,6 +286,18 @@ pub fn Node.step(edit self, transaction: Transaction, input: Input) -> List<Effe
       }
   }
 
+  // A coordinator that repeats its check of the record doesn't wait for the keeper to ask the rest.
+  claim if input is :suspicion
+      and (old self).is_recovering(transaction)
+      and @needs(transaction, :check_record)
+      and @listing(transaction) is some(listing) {
+    every write in listing.writes {
+      write.lot == transaction.keeper
+        or @has_answer(transaction, :check_write(write))
+        or result.has(:send(write.lot, :check_write(write)))
+    }
+  }
+
   claim if input is :packet(from, check) and check.is_check() {
     begins_with_reply(result, from, check)
   }
@@ -311,6 +332,13 @@ pub fn Node.step(edit self, transaction: Transaction, input: Input) -> List<Effe
     }
   }
 
+  // **No lot is left out.** A coordinator sends the verdict that it reaches to all that it listed.
+  claim if input is :order(sent) {
+    announces(result, @id, Listing.of(sent))
+  } else {
+    (old self).listing(transaction) is not some(listing) or announces(result, @id, listing)
+  }
+
   match input {
     :order(sent) => @coordinate(transaction, sent)
     :packet(from, message) => @receive(transaction, from, message)
@@ -333,6 +361,7 @@ fn Node.coordinate(edit self, transaction: Transaction, sent: [Write]) -> List<E
   claim @is_prompt() or not (old self).is_prompt()
   claim @is_watchful(transaction)
   claim @has_customer(transaction) or any effect in result { effect is :tell_customer(_) }
+  claim announces(result, @id, Listing.of(sent))
 
   if @verdicts.get(transaction) is some(verdict) { return [:tell_customer(verdict)] }
 
@@ -363,6 +392,8 @@ fn Node.receive(
   claim if (old self).has_customer(transaction) {
     @has_customer(transaction) or any effect in result { effect is :tell_customer(_) }
   }
+
+  claim (old self).listing(transaction) is not some(listing) or announces(result, @id, listing)
 
   finding: Finding = match message {
     :stage(listing) => :record(@records.get_or_insert(transaction, :staged(listing)))
@@ -441,6 +472,7 @@ fn Node.learn(edit self, transaction: Transaction, finding: Finding) -> List<Eff
 fn Node.announce(edit self, transaction: Transaction, verdict: Verdict) -> List<Effect> {
   proved require @can_keep(transaction, verdict)
   claim if (old self).has_customer(transaction) { result.has(:tell_customer(verdict)) }
+  claim (old self).listing(transaction) is not some(listing) or announces(result, @id, listing)
 
   // If the record is missing, the evidence names no lots, and only a coordinator knows them.
   listing = @inquiries[transaction].listing
