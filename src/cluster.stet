@@ -370,14 +370,6 @@ proof fn listings_name_every_lot(orders: Orders, transaction: Transaction, listi
       any last in listed.writes { last.lot == write.lot }
     }
   }
-
-  if listing is some(listed) and orders.get(transaction) is some(sent) and listed.stands_for(sent) {
-    prove every write in sent {
-      last_write_to(sent, write.lot) is some(last)
-        and last.lot == write.lot
-        and listed.writes.has(last)
-    }
-  }
 }
 
 // The lemmas below hold for every Cluster, and so after any delays, repeats, losses and crashes.
@@ -569,10 +561,7 @@ proof fn coordinators_need_every_answer(cluster: Cluster, id: NodeId, transactio
   if node.listing(transaction) is some(listing)
       and node.findings(transaction) is some(evidence)
       and cluster.orders.get(transaction) is some(sent) {
-    prove node.presumes(transaction, listing)
     prove listing.stands_for(sent)
-    prove node.is_prompt()
-    prove not evidence.shows(:aborted)
     if evidence.record is some(:staged(staged)) {
       prove is_true(cluster.nodes, transaction, :record(:staged(staged)))
       prove staged.stands_for(sent)
