@@ -4,11 +4,11 @@ A pharmacy order reserves stock from several lots, each on its own node. The coo
 
 A node that finds an order abandoned *recovers* it. It reads the record and checks each listed write. A check that finds its write missing blocks that write for good, so the verdict can't be overturned by a late packet.
 
-A coordinator starts a recovery if it has no verdict after 100 ms, or three times the scenario's longest latency if that's more. Delays don't count. The keeper of the record waits twice as long, and another lot four times. Each of these waits is capped at 60,000 ms. So if the latency can be above 60,000 ms, a check may overtake a write, and fail an order that had nothing wrong with it.
-
 A customer who hears nothing can *retry*, at any node. That node sends the same record and writes under the same names, so nothing is reserved twice. The order and each of its retries count as a *try*.
 
-A *coordinator* is any node that took the order or a retry, and hasn't crashed since. It knows what the record lists. So if it hears that a lot has turned away a listed write, it fails the order at once, even with no answer about the record, and sends the verdict to the other lots. The evidence then begins `record at aspirin: no answer yet, but lists w1 w2 w3`, as in scenarios/refused.txt.
+A *coordinator* is any node that took the order or a retry, and hasn't crashed since. It knows what the record lists. So if it hears that a lot has turned away a listed write, it fails the order at once, even with no answer about the record, and sends the verdict to the other lots. The evidence then begins `record at aspirin: no answer yet, but lists w1 w2 w3`, as in scenarios/refused.txt. It also tells the lots if it finds the record missing. And if it has to ask the keeper about the record a second time, it checks the other lots' unanswered writes too.
+
+A coordinator starts a recovery if it has no verdict after 100 ms, or three times the scenario's longest latency if that's more. Delays don't count. The keeper waits twice as long, and another lot four times. Each of these waits is capped at 60,000 ms. So if the latency can be above 60,000 ms, a check may overtake a write, and fail an order that had nothing wrong with it.
 
 This program has the rules that each node follows, a simulated network, and a command that plays crashes and late packets on them and prints each verdict's evidence.
 
@@ -83,6 +83,8 @@ These hold for any number of nodes and orders, however packets are delayed, reor
 - **A lot never has more reserved than the stock that the scenario gives it,** counting all that it holds for every order. From the moment that an order is committed, each of its lots holds at least the listed quantity for it. Once a lot has the verdict, it holds exactly that, or nothing if the order is aborted.
 - **A verdict's evidence is true, and is enough for it.** Each finding in it is on the disk of the node that made it. Only an abort can do without an answer about the record, and its evidence then lists just the order's last write to each lot.
 - **A coordinator that hears of a refusal fails the order at once.** If it hears that the order's last write to a lot was refused or found missing, it tells the customer, whatever has become of the record. So does a node that remembers such an answer when it takes a try.
+- **A coordinator tells every lot.** When it decides an order, it sends the verdict at once to all of the order's other lots, even if it found the record missing.
+- **A coordinator doesn't wait for the keeper to ask the other lots.** Once it has begun a recovery, each further round of checks asks about every listed write that it has no answer about, apart from the keeper's, whatever has become of the record.
 - **A lot that hears of an abort frees all of the order's stock at once.**
 - **The reason for a blocked write is true.** A missing write is set beside the latest earlier one that its lot has stored for the order, if there is one. A write that's refused for want of stock asked for more than other orders had left. Any other refusal is from a lot that has the verdict, or has dealt with a later write of the order.
 - **Stock that's held for an undecided order isn't forgotten.** In a simulation, its lot always has an alarm or a restart to come. No node sets an alarm for more than a minute.
@@ -91,7 +93,7 @@ These hold for any number of nodes and orders, however packets are delayed, reor
 - **With automatic retries, everyone hears.** When a run ends, some node has told each order's customer the verdict.
 - **When a run ends, only committed orders hold stock.** Each lot holds the customer's last quantity for a committed order, and nothing for any other.
 
-Nothing above says how soon a node hears. A refusal or a verdict can be lost, and a node that aborts an order for a missing record doesn't announce that to the lots. So a customer can wait, or a failed order's stock stay held, for as long as the record's keeper is down, and then until the next alarm. REVIEWS.md has examples.
+Nothing above says how soon a node hears. A verdict can be lost, and isn't repeated, and a node that isn't a coordinator tells no lot when it aborts an order for a missing record. So a failed order's stock can stay held for as long as the record's keeper is down, and then until the next alarm. A customer whose order no lot has turned away can wait that long too, for the keeper or any other lot that's down. REVIEWS.md has examples.
 
 The proofs begin with a scenario's lots and orders as they were read, and end with the nodes' state and what they did. They cover the calls that return, so they don't rule out a panic, except that a commit never tells a lot to keep a write that it lacks.
 
@@ -99,8 +101,9 @@ The proofs begin with a scenario's lots and orders as they were read, and end wi
 
 - That a run ends at all, which under random loss depends on chance, and that an order succeeds, in one round trip, if there's stock, nothing goes wrong and the latency is at most 60,000 ms.
 - That each of a scenario's orders and retries is placed, that a node answers just once for all the tries that it's holding, and that what it tells a customer reaches the report, in that same millisecond.
-- That a node sends its verdict to the order's other lots, unless it found the record missing, and that only a coordinator decides without an answer about the record.
-- Reading scenarios, and the simulation's timing: when packets arrive and alarms ring, when and where automatic retries go, and how often chance strikes.
+- That a node that isn't a coordinator sends its verdict to the order's other lots, unless it found the record missing. That only a coordinator checks a write, or decides, without an answer about the record, and the order of its checks.
+- Reading scenarios and options, and the ranges that their messages give.
+- The simulation's timing: when packets arrive and alarms ring, how long a node waits before a recovery, when and where automatic retries go, and how often chance strikes.
 - The printed report, with its counts of tries and its waits. Tests audit the traces of random runs, including ones where lots coordinate, customers retry and much happens at once, line by line, against a plain model of the lots that's fed the packets that the trace says arrived.
 
 ## The code
