@@ -2,20 +2,33 @@
 import server/scenarios { CommandResult, run_command, start_command }
 import ./ranges { expect_true_range }
 
-// Each scenario, NAME.txt, is followed by what it prints, NAME.out.
+// Beside each scenario, NAME.txt, is what it prints: NAME.out, or with --trace, NAME.trace.
 const samples = embed "../scenarios/"
+
+fn sample(name: Str) -> Text {
+  (_, bytes) = samples.first_where(file => file.0 == name) else panic("scenarios/ has no {name}")
+  bytes.utf8_lossy()
+}
+
+// The names of the samples that have a file with this extension.
+fn samples_with(extension: Str) -> List<Text> {
+  samples.filter_map(file => file.0.strip_suffix(extension).map(name => "{name}"))
+}
 
 fn with_tool(scene: fn()) {
   scenarios.run(main, autostart: false, files: [("shop", "lot aspirin 1\n")], scene)
 }
 
+test "each sample scenario has a report saved beside it" {
+  expect Set.of(samples_with(".txt")) == Set.of(samples_with(".out") + samples_with(".trace"))
+}
+
 test "each sample scenario prints what's saved beside it" with scenarios {
-  (name, text) = each(samples.filter(sample => sample.0.ends_with(".txt")))
-  saved = samples.first_where(sample => sample.0 == name.replace(".txt", ".out"))
-    else panic("{name} has no saved output")
+  (extension, command) = each((".out", "run sample"), (".trace", "run sample --trace"))
+  name = each(samples_with(extension))
   with_tool(() => {
-    scenarios.write_file("sample", text)
-    expect run_command("run sample") == CommandResult { stdout: saved.1.utf8_lossy() }
+    scenarios.write_file("sample", sample("{name}.txt"))
+    expect run_command(command) == CommandResult { stdout: sample(name + extension) }
   })
 }
 
@@ -30,114 +43,6 @@ test "a trace shows each packet" with scenarios {
       "20 ms  rx1 answer-w1 from aspirin to web arrives",
       "30 ms  rx1 verdict from web to aspirin arrives",
     ]
-  })
-}
-
-test "a keeper can get the verdict before the record and its write" with scenarios {
-  with_tool(() => {
-    input = """
-      lot aspirin 10
-      lot insulin 5
-      lot codeine 4
-      node web
-      node app
-      at 0 order rx1 via web aspirin 2 insulin 9
-      delay rx1 record to aspirin by 500
-      delay rx1 w1 to aspirin by 500
-      """
-    stdout = """
-            0 ms  web sends rx1: w1 (2 aspirin), w2 (9 insulin) and the record
-            0 ms  rx1 record from web to aspirin will be 500 ms late
-            0 ms  rx1 w1 from web to aspirin will be 500 ms late
-           10 ms  rx1 w2 from web to insulin arrives
-           10 ms  insulin turns away rx1 w2: refused for good, with only 5 free
-           20 ms  rx1 answer-w2 from insulin to web arrives
-           20 ms  web decides that rx1 is ABORTED
-                      record at aspirin: no answer yet, but lists w1 w2
-                      w1 (2 aspirin): no answer yet
-                      w2 (9 insulin): refused for good, with only 5 free
-           20 ms  web tells the customer that rx1 failed
-           30 ms  rx1 verdict from web to aspirin arrives
-           30 ms  rx1 verdict from web to insulin arrives
-          510 ms  rx1 record from web to aspirin arrives
-          510 ms  rx1 w1 from web to aspirin arrives
-          510 ms  aspirin turns away rx1 w1: refused for good, since the verdict came first
-          520 ms  rx1 verdict from aspirin to web arrives
-          520 ms  rx1 verdict from aspirin to web arrives
-
-      order  verdict  customer heard  tries  waited
-      rx1    aborted  failed              1      20
-
-      lot      stock  reserved
-      aspirin     10         0
-      insulin      5         0
-      codeine      4         0
-
-      customer heard  orders  median wait  longest wait
-      succeeded            0            -             -
-      failed               1           20            20
-      nothing              0            -             -
-
-      """
-    expect run_command("run - --trace", input: input) == CommandResult { stdout }
-  })
-}
-
-test "while the keeper is down, a coordinator checks just the listed writes that have no answer"
-    with scenarios {
-  with_tool(() => {
-    input = """
-      lot aspirin 10
-      lot insulin 5
-      lot codeine 4
-      node web
-      node app
-      at 0 crash aspirin for 1000
-      at 0 order rx1 via web aspirin 2 insulin 1 codeine 4 insulin 3
-      lose rx1 answer-w2 to web
-      lose rx1 w4 to insulin
-      """
-    stdout = """
-            0 ms  aspirin crashes
-            0 ms  web sends rx1: w1 (2 aspirin), w2 (1 insulin), w3 (4 codeine), w4 (3 insulin) and the record
-            0 ms  rx1 w4 from web to insulin is lost
-           10 ms  rx1 record from web to aspirin is lost, since its receiver is down
-           10 ms  rx1 w1 from web to aspirin is lost, since its receiver is down
-           10 ms  rx1 w2 from web to insulin arrives
-           10 ms  rx1 answer-w2 from insulin to web is lost
-           10 ms  rx1 w3 from web to codeine arrives
-           20 ms  rx1 answer-w3 from codeine to web arrives
-          100 ms  web starts a recovery of rx1
-          110 ms  rx1 check-record from web to aspirin is lost, since its receiver is down
-          210 ms  rx1 check-record from web to aspirin is lost, since its receiver is down
-          210 ms  rx1 check-w4 from web to insulin arrives
-          220 ms  rx1 answer-w4 from insulin to web arrives
-          220 ms  web decides that rx1 is ABORTED
-                      record at aspirin: no answer yet, but lists w1 w3 w4
-                      w1 (2 aspirin): no answer yet
-                      w3 (4 codeine): stored
-                      w4 (3 insulin): found missing, and blocked for good (the earlier w2 doesn't count)
-          220 ms  web tells the customer that rx1 failed
-          230 ms  rx1 verdict from web to aspirin is lost, since its receiver is down
-          230 ms  rx1 verdict from web to codeine arrives
-          230 ms  rx1 verdict from web to insulin arrives
-         1000 ms  aspirin restarts
-
-      order  verdict  customer heard  tries  waited
-      rx1    aborted  failed              1     220
-
-      lot      stock  reserved
-      aspirin     10         0
-      insulin      5         0
-      codeine      4         0
-
-      customer heard  orders  median wait  longest wait
-      succeeded            0            -             -
-      failed               1          220           220
-      nothing              0            -             -
-
-      """
-    expect run_command("run - --trace", input: input) == CommandResult { stdout }
   })
 }
 
@@ -158,34 +63,7 @@ test "a comment ends at a lone carriage return" with scenarios {
   with_tool(() => {
     input = "# A small shop\rlot aspirin 10 # a box\r\nnode web # the counter\r"
       + "at 0 order rx1 via web aspirin 2\nat 50 order rx2 via web aspirin 3\r"
-    stdout = """
-            0 ms  web sends rx1: w1 (2 aspirin) and the record
-           10 ms  rx1 is now committed, though no node knows it yet
-           20 ms  web decides that rx1 is COMMITTED
-                      record at aspirin: stored, and lists w1
-                      w1 (2 aspirin): stored
-           20 ms  web tells the customer that rx1 succeeded
-           50 ms  web sends rx2: w1 (3 aspirin) and the record
-           60 ms  rx2 is now committed, though no node knows it yet
-           70 ms  web decides that rx2 is COMMITTED
-                      record at aspirin: stored, and lists w1
-                      w1 (3 aspirin): stored
-           70 ms  web tells the customer that rx2 succeeded
-
-      order  verdict    customer heard  tries  waited
-      rx1    committed  succeeded           1      20
-      rx2    committed  succeeded           1      20
-
-      lot      stock  reserved
-      aspirin     10         5
-
-      customer heard  orders  median wait  longest wait
-      succeeded            2           20            20
-      failed               0            -             -
-      nothing              0            -             -
-
-      """
-    expect run_command("run -", input: input) == CommandResult { stdout }
+    expect run_command("run -", input: input) == CommandResult { stdout: sample("small-shop.out") }
   })
 }
 

@@ -2,9 +2,15 @@
 # Runs the built program, $PROGRAM, on each sample scenario, a missing file and a full disk.
 set -eu
 
-for scenario in "$(dirname "$0")"/../scenarios/*.txt; do
-  "$PROGRAM" run "$scenario" > out
-  diff "${scenario%.txt}.out" out
+samples=$(dirname "$0")/../scenarios
+for saved in "$samples"/*.out; do
+  "$PROGRAM" run "${saved%.out}.txt" > out
+  diff "$saved" out
+done
+
+for saved in "$samples"/*.trace; do
+  "$PROGRAM" run "${saved%.trace}.txt" --trace > out
+  diff "$saved" out
 done
 
 code=0
