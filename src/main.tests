@@ -5,6 +5,8 @@ import ./ranges { expect_true_range }
 // Beside each scenario, NAME.txt, is what it prints: NAME.out, or with --trace, NAME.trace.
 const samples = embed "../scenarios/"
 
+const one_order = "lot aspirin 1\nnode web\nat 0 order rx1 via web aspirin 1\n"
+
 fn sample(name: Str) -> Text {
   (_, bytes) = samples.first_where(file => file.0 == name) else panic("scenarios/ has no {name}")
   bytes.utf8_lossy()
@@ -32,10 +34,11 @@ test "each sample scenario prints what's saved beside it" with scenarios {
   })
 }
 
+fn trimmed_lines(text: Str) -> List<Text> { text.lines().map(line => "{line.trim()}") }
+
 test "a trace shows each packet" with scenarios {
   with_tool(() => {
-    input = "lot aspirin 1\nnode web\nat 0 order rx1 via web aspirin 1"
-    lines = run_command("run - --trace", input: input).stdout.lines().map(line => "{line.trim()}")
+    lines = trimmed_lines(run_command("run - --trace", input: one_order).stdout)
     expect lines.filter(line => line.ends_with("arrives")) == [
       "10 ms  rx1 record from web to aspirin arrives",
       "10 ms  rx1 w1 from web to aspirin arrives",
@@ -48,9 +51,8 @@ test "a trace shows each packet" with scenarios {
 
 test "a repeated packet is announced, and then arrives twice" with scenarios {
   with_tool(() => {
-    input =
-      "lot aspirin 1\nnode web\nat 0 order rx1 via web aspirin 1\nrepeat rx1 w1 to aspirin after 7"
-    lines = run_command("run - --trace", input: input).stdout.lines().map(line => "{line.trim()}")
+    input = one_order + "repeat rx1 w1 to aspirin after 7"
+    lines = trimmed_lines(run_command("run - --trace", input: input).stdout)
     expect lines.filter(line => line.contains("rx1 w1 from")) == [
       "0 ms  rx1 w1 from web to aspirin will arrive again 7 ms later",
       "10 ms  rx1 w1 from web to aspirin arrives",
@@ -120,7 +122,7 @@ test "a count that's out of range is refused with the range that's accepted" wit
 }
 
 // Only reads the option, since the largest runs are too large to play.
-fn problem_with(option: Str, value: Str) -> Text? {
+fn option_error(option: Str, value: Str) -> Text? {
   _ = cli.parse<RandomOptions>("lotcommit", [option, value]) catch e { return "{e}" }
   none
 }
@@ -128,14 +130,14 @@ fn problem_with(option: Str, value: Str) -> Text? {
 test "a message about an option offers just the numbers that it accepts" {
   option = each("--seed", "--orders", "--lots", "--retry")
   value = each("x", "-1", "0", "60001", "25000001", "4294967296", "18446744073709551616")
-  if problem_with(option, value) is some(message) and message.bytes.any(byte => byte.is_digit()) {
-    expect_true_range(message, number => problem_with(option, "{number}") is none)
+  if option_error(option, value) is some(message) and message.bytes.any(byte => byte.is_digit()) {
+    expect_true_range(message, number => option_error(option, "{number}") is none)
   }
 }
 
 test "a fault that never happens is pointed out" with scenarios {
   with_tool(() => {
-    input = "lot aspirin 1\nnode web\nat 0 order rx1 via web aspirin 1\nlose rx1 w1 to web"
+    input = one_order + "lose rx1 w1 to web"
     expect run_command("run -", input: input).stdout
       .contains("\nnote: a fault for rx1 w1 to web found no packet to happen to\n")
   })
@@ -143,8 +145,7 @@ test "a fault that never happens is pointed out" with scenarios {
 
 test "two faults for the same packet that never happen are both pointed out" with scenarios {
   with_tool(() => {
-    faults = "lose rx1 w1 to aspirin\n".repeat(3)
-    input = "lot aspirin 1\nnode web\nat 0 order rx1 via web aspirin 1\n{faults}"
+    input = one_order + "lose rx1 w1 to aspirin\n".repeat(3)
     printed = run_command("run -", input: input).stdout
     expect printed.count("rx1 w1 from web to aspirin is lost") == 1
     expect printed.count("note: a fault for rx1 w1 to aspirin found no packet") == 2

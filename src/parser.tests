@@ -91,18 +91,19 @@ test "each ending ends exactly one line, however they're mixed" (lines: List<(Fi
   }
 }
 
-// What's wrong with a line that's added to the shop.
-fn problem_with(line: Str) -> Text {
-  _ = parse(shop + line) catch bad {
-    expect bad.number == 5
+// What's wrong with the last of these lines, when they're added to the shop.
+fn problem_with(lines: Str) -> Text? {
+  text = shop + lines
+  _ = parse(text) catch bad {
+    expect bad.number == text.lines().size
     return bad.problem
   }
 
-  "nothing"
+  none
 }
 
 test problem_with {
-  "latency 0"                           => "nothing"
+  "latency 0"                           => none
   "lot gauze"                           => "expected `lot NAME STOCK`"
   "lot gauze -1"                        => "a stock is a whole number from 0 to 4294967295, not `-1`"
   "lot gauze 4294967296"                => "a stock is a whole number from 0 to 4294967295, not `4294967296`"
@@ -116,7 +117,7 @@ test problem_with {
   "at 1 recover rx2 via web"            => "no earlier line has an order named `rx2`"
   "at 1 retry rx2 via web"              => "no earlier line has an order named `rx2`"
   "at 1 retry rx1 via app"              => "no earlier line has a lot or node named `app`"
-  "retry after 1 via aspirin"           => "nothing"
+  "retry after 1 via aspirin"           => none
   "retry after 0 via web"               => "the wait before a retry is a whole number from 1 to 60000, not `0`"
   "retry after 60001 via web"           => "the wait before a retry is a whole number from 1 to 60000, not `60001`"
   "retry after 5 via"                   => "expected `retry after TIME via NODE...`"
@@ -131,11 +132,6 @@ test problem_with {
   "delay 101% by 5"                     => "this percentage is a whole number from 0 to 100, not `101`"
   "repeat 5 after 5"                    => "expected a chance such as 5%, not `5`"
   "seed x"                              => "a seed is a whole number from 0 to 18446744073709551615, not `x`"
-}
-
-fn refusal(text: Str) -> Text? {
-  _ = parse(text) catch bad { return bad.problem }
-  none
 }
 
 test "a message about a number offers just the ones that are accepted in its place" {
@@ -160,16 +156,17 @@ test "a message about a number offers just the ones that are accepted in its pla
     "latency 7 to N",
     "seed N",
   )
-  text = shop + "at 100 order rx2 via web aspirin 1\n" + line
-  message = refusal(text.replace("N", each("x", "-1", "18446744073709551616")))
+  text = "at 100 order rx2 via web aspirin 1\n" + line
+  message = problem_with(text.replace("N", each("x", "-1", "18446744073709551616")))
     else panic("that's in no range")
-  expect_true_range(message, number => refusal(text.replace("N", "{number}")) is none)
+  expect_true_range(message, number => problem_with(text.replace("N", "{number}")) is none)
 }
 
 test "an order needs whole pairs, and at least one" {
   line = "at 1 order rx2 via web" + each("", " aspirin", " aspirin 1 insulin")
-  expect problem_with(line).starts_with("expected `at TIME order NAME via NODE LOT QUANTITY...`")
+  expect problem_with(line) is some(message)
+    and message.starts_with("expected `at TIME order NAME via NODE LOT QUANTITY...`")
 }
 
-expect problem_with("sell 3")
-  .starts_with("`sell` isn't a statement, which begins with one of: lot,")
+expect problem_with("sell 3") is some(message)
+  and message.starts_with("`sell` isn't a statement, which begins with one of: lot,")
