@@ -126,12 +126,32 @@ test problem_with {
   "at x retry rx1 via web"              => "the time of a retry of rx1 is a whole number from 0 to 4294967295, not `x`"
   "latency x"                           => "a time in milliseconds is a whole number from 0 to 4294967295, not `x`"
   "latency x to 3"                      => "the shortest latency is a whole number from 0 to 3, not `x`"
+  "latency -1 to 7"                     => "the shortest latency is a whole number from 0 to 7, not `-1`"
+  "latency x to y"                      => "a time in milliseconds is a whole number from 0 to 4294967295, not `y`"
   "latency 9 to 3"                      => "the longest latency is a whole number from 9 to 4294967295, not `3`"
   "lose rx1 w2 to aspirin"              => "rx1 has no packet `w2`, only record, check-record, answer-record, verdict, w1, check-w1, answer-w1"
   "lose 100%"                           => "this percentage is a whole number from 0 to 99, not `100`"
   "delay 101% by 5"                     => "this percentage is a whole number from 0 to 100, not `101`"
   "repeat 5 after 5"                    => "expected a chance such as 5%, not `5`"
   "seed x"                              => "a seed is a whole number from 0 to 18446744073709551615, not `x`"
+}
+
+const later_order = "at 100 order rx2 via web aspirin 1\n"
+
+test "a retry with several mistakes is told of one, by a fixed precedence" {
+  bad_time = "the time of a retry of rx2 is a whole number from 100 to 4294967295, not `soon`"
+  (line, beginning) = each(
+    ("at soon retry rx2 via web", bad_time),
+    ("at soon retry rx2 via app", bad_time),
+    ("at soon retry rx2", bad_time),
+    ("at soon retry rx3", "no earlier line has an order named `rx3`"),
+    ("at soon retry", "a time in milliseconds is"),
+    ("at 99 retry rx2", "expected `at TIME order"),
+    ("at 99 retry rx3", "expected `at TIME order"),
+    ("at 99 retry rx3 via app", "no earlier line has an order named `rx3`"),
+    ("at 99 retry rx2 via app", "a retry can't come before its order, and rx2 is placed at 100"),
+  )
+  expect problem_with(later_order + line) is some(message) and message.starts_with(beginning)
 }
 
 test "a message about a number offers just the ones that are accepted in its place" {
@@ -156,7 +176,7 @@ test "a message about a number offers just the ones that are accepted in its pla
     "latency 7 to N",
     "seed N",
   )
-  text = "at 100 order rx2 via web aspirin 1\n" + line
+  text = later_order + line
   message = problem_with(text.replace("N", each("x", "-1", "18446744073709551616")))
     else panic("that's in no range")
   expect_true_range(message, number => problem_with(text.replace("N", "{number}")) is none)
