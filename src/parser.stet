@@ -13,7 +13,7 @@ type Problem { message: Text }
 type Parser {
   scenario: Scenario = Scenario {},
   node_ids: Map<Text, NodeId> = Map(),
-  transactions: Map<Text, Transaction> = Map(),
+  order_positions: Map<Text, Size> = Map(),
 }
   claim @scenario.is_numbered()
 
@@ -50,11 +50,8 @@ fn Parser.read(edit self, words: [Str]) {
     [] => {}
     ["lot", name, stock] => @add_node(name, some(number(stock, "a stock", least: 0)))
     ["node", name] => @add_node(name, none)
-    ["at", word, ..] => {
-      time = @time_of(words[2..], word)
-      cue = Cue { time, act: @act(time, words[2..]) }
-      @scenario.cues.push(cue)
-    }
+    ["at", time, "retry", order, ..] => @add_retry(time, order, words[4..])
+    ["at", time, ..] => @add_cue(millis(time), words[2..])
     ["lose", order, packet, "to", node] => @add_fault(@target(order, packet, node), :loss)
     ["delay", order, packet, "to", node, "by", time] => {
       @add_fault(@target(order, packet, node), :delay(millis(time)))
@@ -86,25 +83,35 @@ fn misuse(keyword: Str) -> Problem {
   Problem { message: "`{keyword}` isn't a statement, which begins with one of: {known}" }
 }
 
-// A retry can't come before its order, so the message about its time mustn't offer that.
-fn Parser.time_of(self, act: [Str], word: Str) -> Millis {
-  millis(word) catch problem {
-    ["retry", order, ..] = act else fail problem
-    placed = @scenario.orders[@transaction(order).number].time
-    fail out_of_range(word, "the time of a retry of {order}", placed, Millis.max_value())
+// Unlike the time of any other cue, a retry's has to be no earlier than its order's.
+fn Parser.add_retry(edit self, time_word: Str, name: Str, rest: [Str]) {
+  time = whole_number(time_word) else {
+    earliest = @order(name).time
+    fail out_of_range(time_word, "the time of a retry of {name}", earliest, Millis.max_value())
   }
+
+  ["via", node] = rest else fail misuse("at")
+  order = @order(name)
+  if time < order.time {
+    fail Problem {
+      message: "a retry can't come before its order, and {name} is placed at {order.time}",
+    }
+  }
+
+  @scenario.cues.push(Cue { time, act: :retry(order.transaction.number, @node(node)) })
 }
 
-fn Parser.act(edit self, time: Millis, words: [Str]) -> Act {
-  match words {
+fn Parser.add_cue(edit self, time: Millis, words: [Str]) {
+  act: Act = match words {
     ["order", name, "via", node, _, _, ..] if words.size % 2 == 0 => {
       :order(@add_order(name, time, @node(node), words[4..]))
     }
-    ["retry", order, "via", node] => :retry(@order_placed_by(time, order), @node(node))
     ["crash", node, "for", downtime] => :crash(@node(node), millis(downtime))
-    ["recover", order, "via", node] => :recover(@node(node), @transaction(order))
+    ["recover", order, "via", node] => :recover(@node(node), @order(order).transaction)
     else => fail misuse("at")
   }
+
+  @scenario.cues.push(Cue { time, act })
 }
 
 fn Parser.add_node(edit self, name: Str, stock: Quantity?) {
@@ -120,7 +127,7 @@ fn Parser.add_node(edit self, name: Str, stock: Quantity?) {
 // Each pair is a lot and a quantity. Returns the order's position.
 fn Parser.add_order(edit self, name: Str, time: Millis, coordinator: NodeId, pairs: [Str]) -> Size {
   check_name(name)
-  if @transactions.has(name) {
+  if @order_positions.has(name) {
     fail Problem { message: "there's already an order named `{name}`" }
   }
 
@@ -135,7 +142,7 @@ fn Parser.add_order(edit self, name: Str, time: Millis, coordinator: NodeId, pai
   }
 
   transaction = Transaction { number: @scenario.orders.size, keeper: sent[0].lot }
-  @transactions[name] = transaction
+  @order_positions[name] = transaction.number
   @scenario.orders.push(Order { name, time, transaction, coordinator, writes: sent })
   transaction.number
 }
@@ -154,14 +161,15 @@ fn Parser.add_fault(edit self, target: Target, mishap: Mishap) {
   @scenario.faults.push(Fault { target, mishap })
 }
 
-fn Parser.target(self, order: Str, packet: Str, node: Str) -> Target {
-  transaction = @transaction(order)
-  names = names_for(@scenario.orders[transaction.number].writes)
-  name = names.first_where(known => known.word() == packet) else fail Problem {
-    message: "{order} has no packet `{packet}`, only {names.map(known => known.word()).join(", ")}",
+fn Parser.target(self, order_name: Str, packet: Str, node: Str) -> Target {
+  order = @order(order_name)
+  names = names_for(order.writes)
+  name = names.first_where(known => known.word() == packet) else {
+    choices = names.map(known => known.word()).join(", ")
+    fail Problem { message: "{order_name} has no packet `{packet}`, only {choices}" }
   }
 
-  Target { transaction, name, to: @node(node) }
+  Target { transaction: order.transaction, name, to: @node(node) }
 }
 
 fn Parser.node(self, name: Str) -> NodeId {
@@ -175,22 +183,10 @@ fn Parser.lot(self, name: Str) -> NodeId {
   id
 }
 
-fn Parser.transaction(self, name: Str) -> Transaction {
-  @transactions.get(name)
+fn Parser.order(self, name: Str) -> read Order {
+  position = @order_positions.get(name)
     else fail Problem { message: "no earlier line has an order named `{name}`" }
-}
-
-// Returns the order's position.
-fn Parser.order_placed_by(self, time: Millis, name: Str) -> Size {
-  position = @transaction(name).number
-  placed = @scenario.orders[position].time
-  if time < placed {
-    fail Problem {
-      message: "a retry can't come before its order, and {name} is placed at {placed}",
-    }
-  }
-
-  position
+  @scenario.orders[position]
 }
 
 // Names are printed as they are.
@@ -200,11 +196,10 @@ fn check_name(name: Str) {
   }
 }
 
+// Each end limits the range that's offered for the other. If neither is a number, the message is
+// the plain one about a time.
 fn latency(least: Str, most: Str) -> Latency {
-  low = millis(least) catch _ {
-    fail out_of_range(least, "the shortest latency", 0, millis(most))
-  }
-
+  low = whole_number(least) else fail out_of_range(least, "the shortest latency", 0, millis(most))
   Latency { least: low, most: number(most, "the longest latency", least: low) }
 }
 
@@ -221,9 +216,11 @@ fn percent(word: Str, most: u32) -> u32 {
 fn millis(word: Str) -> Millis { number(word, "a time in milliseconds", least: 0) }
 
 fn number(word: Str, what: Str, least: u32, most: u32 = u32.max_value()) -> u32 {
-  if word.to_u64() is some(value) and least <= value <= most { return u32(value) }
+  if whole_number(word) is some(value) and least <= value <= most { return value }
   fail out_of_range(word, what, least, most)
 }
+
+fn whole_number(word: Str) -> u32? { u32.of(try word.to_u64()) }
 
 fn out_of_range(word: Str, what: Str, least: u32, most: u32) -> Problem {
   Problem { message: "{what} is a whole number from {least} to {most}, not `{word}`" }
