@@ -16,7 +16,8 @@ table Role    | factor: Int {
 }
 
 // How long a node waits for a verdict before it starts a recovery. Safety doesn't depend on this,
-// but a check that's sent too soon can overtake a write, and so fail a good order.
+// but a check that's sent too soon can overtake a write, and so fail a good order. A round trip can
+// take twice the longest latency, so three times leaves a margin for even the slowest answer.
 fn Role.patience(self, longest_latency: Duration) -> Duration {
   min(max(100ms, longest_latency * 3) * @factor, longest_wait)
 }
@@ -26,9 +27,9 @@ type Inquiry {
   evidence: Evidence = Evidence {},
   listing: Listing? = none,  // Only a coordinator has this, and its customer is waiting.
   is_recovering: Bool = false,
-  retry_wait: Duration = 100ms,
+  recheck_wait: Duration = 100ms,  // How long the next round of checks gets to be answered.
 }
-  claim 100ms <= @retry_wait <= longest_wait
+  claim 100ms <= @recheck_wait <= longest_wait
 
   // Until the record has an answer, a coordinator's word for what it lists is part of the evidence.
   claim @evidence.sent_listing == if @evidence.record is none { @listing } else { none }
@@ -428,10 +429,10 @@ fn Node.recover(edit self, transaction: Transaction) -> List<Effect> {
   if @verdicts.has(transaction) { return [] }
 
   edit inquiry = @inquiries.get_or_insert(transaction, Inquiry {})
-  wait = inquiry.retry_wait
+  wait = inquiry.recheck_wait
   is_repeat = inquiry.is_recovering
   inquiry.is_recovering = true
-  inquiry.retry_wait = min(wait * 2, longest_wait)
+  inquiry.recheck_wait = min(wait * 2, longest_wait)
   checks(transaction, inquiry.evidence, is_repeat) + [:set_alarm(wait)]
 }
 
