@@ -4,7 +4,7 @@ part progress
 
 import ./evidence { Finding, Verdict }
 import ./messages { Effect, Input, Message }
-import ./node { Node, announces, keeps_answers, keeps_decisions }
+import ./node { Node, announces, keeps_answers, keeps_decisions, known_listing }
 import ./writes { Listing, NodeId, Quantity, Transaction, Write, last_write_to, wanted }
 
 // Something that a node did.
@@ -50,7 +50,7 @@ pub type Cluster {
     }
   }
 
-  // So does a record that has no answer yet, in any evidence that says what it lists.
+  // So does what any evidence says that a coordinator sent.
   claim every action in @history {
     every listing: Listing {
       if action.effect.presumes(listing) { is_ordered(@orders, action.transaction, listing) }
@@ -239,7 +239,7 @@ pub fn Cluster.deliver(edit self, position: Size) {
   // **Told at once.** A coordinator that hears that a lot can't fill the order tells the customer
   // in the same step, whatever has become of the record.
   claim if packet.effect is :send(node, :answer(:write(write, _)))
-      and (old @nodes)[node].has_customer(packet.transaction)
+      and (old @nodes)[node].is_coordinator(packet.transaction)
       and @cannot_fill(packet.transaction, write) {
     @tells_customer(old @history.size, node, packet.transaction)
   }
@@ -271,7 +271,7 @@ pub fn Cluster.suspect(edit self, node: NodeId, transaction: Transaction) {
   // about the customer's last write to it, until it has an answer, whatever has become of the
   // record.
   spec asker = old @nodes[node]
-  claim if asker.has_customer(transaction) and asker.is_recovering(transaction) {
+  claim if asker.is_coordinator(transaction) and asker.is_recovering(transaction) {
     @orders.get(transaction) is some(sent) and every write: Write {
       if last_write_to(sent, write.lot) == write and write.lot != transaction.keeper {
         asker.has_answer(transaction, :check_write(write))
@@ -318,13 +318,14 @@ fn Cluster.step(edit self, node: NodeId, transaction: Transaction, input: Input)
     or is_ordered(@orders, transaction, listing)
   proved require input is not :packet(_, :write(write)) or is_asked_for(@orders, transaction, write)
 
-  claim if (old @nodes)[node].has_customer(transaction) or input is :order(_) {
-    @nodes[node].has_customer(transaction) or @tells_customer(old @history.size, node, transaction)
+  claim if (old @nodes)[node].is_coordinator(transaction) or input is :order(_) {
+    @nodes[node].is_coordinator(transaction)
+      or @tells_customer(old @history.size, node, transaction)
   }
 
   // **Every lot is told.** A coordinator sends any verdict that it reaches to all of the order's
   // other lots, whatever its evidence is.
-  claim if (old @nodes)[node].has_customer(transaction) or input is :order(_) {
+  claim if (old @nodes)[node].is_coordinator(transaction) or input is :order(_) {
     every position in (old @history.size)..@history.size {
       @history[position].effect is not :decide(verdict)
         or @tells_lots(old @history.size, @history[position], verdict)
@@ -351,23 +352,39 @@ fn Cluster.step(edit self, node: NodeId, transaction: Transaction, input: Input)
   spec listing = if input is :order(sent) {
     some(Listing.of(sent))
   } else {
-    (old @nodes)[node].listing(transaction)
+    (old @nodes)[node].sent_listing(transaction)
   }
 
   prove if listing is some(listed) {
     is_ordered(@orders, transaction, listed) and announces(effects, node, listed)
   }
 
-  proof listings_name_every_lot(@orders, transaction, listing)
+  prove every position in (old @history.size)..@history.size {
+    if listing is not none and @history[position].effect is :decide(verdict) {
+      @tells_lots(old @history.size, @history[position], verdict)
+    }
+  } by {
+    if listing is some(listed) and @history[position].effect is :decide(decided) {
+      prove effects.has(:decide(decided))
+      if decided.evidence.record is some(record) {
+        prove is_true(@nodes, transaction, :record(record))
+      }
+
+      prove is_ordered(@orders, transaction, known_listing(decided, listed))
+      listings_name_every_lot(@orders, transaction, known_listing(decided, listed))
+      prove every write in known_listing(decided, listed).writes {
+        write.lot == node
+          or @sends(old @history.size, node, transaction, write.lot, :verdict(decided))
+      }
+    }
+  }
 }
 
 // A lot that an order names twice is still listed, by its last write.
-proof fn listings_name_every_lot(orders: Orders, transaction: Transaction, listing: Listing?) {
-  claim if listing is some(listed)
-      and orders.get(transaction) is some(sent)
-      and listed.stands_for(sent) {
+proof fn listings_name_every_lot(orders: Orders, transaction: Transaction, listing: Listing) {
+  claim if orders.get(transaction) is some(sent) and listing.stands_for(sent) {
     every write in sent {
-      any last in listed.writes { last.lot == write.lot }
+      any last in listing.writes { last.lot == write.lot }
     }
   }
 }
@@ -518,7 +535,7 @@ proof fn refusals_end_the_wait(cluster: Cluster, id: NodeId, transaction: Transa
   claim every write: Write {
     if node.has_answer(transaction, :check_write(write))
         and cluster.cannot_fill(transaction, write) {
-      not node.has_customer(transaction)
+      not node.is_coordinator(transaction)
     }
   }
 
@@ -547,7 +564,7 @@ proof fn coordinators_need_every_answer(cluster: Cluster, id: NodeId, transactio
   require id < cluster.nodes.size
 
   spec node = cluster.nodes[id]
-  claim if node.listing(transaction) is some(listing) {
+  claim if node.sent_listing(transaction) is some(listing) {
     cluster.orders.get(transaction) is some(sent) and every write: Write {
       if last_write_to(sent, write.lot) == write {
         listing.writes.has(write)
@@ -558,7 +575,7 @@ proof fn coordinators_need_every_answer(cluster: Cluster, id: NodeId, transactio
     }
   }
 
-  if node.listing(transaction) is some(listing)
+  if node.sent_listing(transaction) is some(listing)
       and node.findings(transaction) is some(evidence)
       and cluster.orders.get(transaction) is some(sent) {
     prove listing.stands_for(sent)

@@ -10,7 +10,7 @@ pub type Outcome = committed | aborted
 // The findings that someone has gathered about one transaction.
 pub data Evidence {
   record: Record? = none,
-  sent_listing: Listing? = none,  // What a coordinator put in a record that has no answer yet.
+  sent_listing: Listing? = none,  // What they put in the record, if they're a coordinator.
   fates: Map<Write, Fate> = Map(),
 }
 
@@ -23,10 +23,7 @@ pub spec fn Evidence.cites(self, finding: Finding) -> Bool {
 
 pub fn Evidence.add(edit self, finding: Finding) {
   match finding {
-    :record(record) => {
-      @record = record
-      @sent_listing = none
-    }
+    :record(record) => @record = record
     :write(write, fate) => @fates[write] = fate
   }
 }
@@ -48,13 +45,10 @@ spec fn Evidence.blocks(self, listing: Listing) -> Bool {
   any write in listing.writes { @fates.get(write) is some(:blocked(_)) }
 }
 
-// This is empty unless the record was found, or was sent and has no answer yet.
+// What the record is known to list, from reading it or from having sent it.
 pub fn Evidence.listed(self) -> [Write] {
-  match @record {
-    some(:staged(listing)) => listing.writes
-    some(:blocked) => []
-    none => if @sent_listing is some(listing) { listing.writes } else { [] }
-  }
+  if @record is some(:staged(listing)) { return listing.writes }
+  if @sent_listing is some(listing) { listing.writes } else { [] }
 }
 
 // The listed writes that nothing has been heard of.

@@ -49,11 +49,18 @@ test "a record that was only sent is enough for an abort, but not for a commit" 
   expect Verdict.of(evidence)?.outcome == if fate is :stored { none } else { some(Outcome.aborted) }
 }
 
-test "an answer about the record takes the place of the one that was sent" {
-  answer = each(staged(), Finding.record(:blocked))
-  var evidence = Evidence { sent_listing: Listing.of([earlier, other, changed]) }
-  evidence.add(answer)
-  expect evidence == evidence_of([answer])
+test "once the record has an answer, what was sent still names the lots, but sways no verdict" {
+  findings = [
+    each(staged(), Finding.record(:blocked)),
+    :write(other, :stored),
+    :write(changed, each(Fate.stored, missing)),
+  ]
+  sent_listing = Listing.of([earlier, other, changed])
+  var evidence = Evidence { sent_listing }
+  for finding in findings { evidence.add(finding) }
+  expect evidence == Evidence { ..evidence_of(findings), sent_listing }
+  expect evidence.listed() == [other, changed]
+  expect Verdict.of(evidence)?.outcome == outcome_of(findings)
 }
 
 test "a lot keeps the listed write of a commit, and nothing of an abort" {

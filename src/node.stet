@@ -25,14 +25,13 @@ fn Role.patience(self, longest_latency: Duration) -> Duration {
 // A transaction whose verdict the node is waiting for.
 type Inquiry {
   evidence: Evidence = Evidence {},
-  listing: Listing? = none,  // Only a coordinator has this, and its customer is waiting.
   is_recovering: Bool = false,
   recheck_wait: Duration = 100ms,  // How long the next round of checks gets to be answered.
 }
   claim 100ms <= @recheck_wait <= longest_wait
 
-  // Until the record has an answer, a coordinator's word for what it lists is part of the evidence.
-  claim @evidence.sent_listing == if @evidence.record is none { @listing } else { none }
+// A coordinator has sent the record for the order or a retry, and its customer is waiting.
+fn Inquiry.is_coordinator(self) -> Bool { @evidence.sent_listing is not none }
 
 pub type Node {
   pub readonly id: NodeId,
@@ -75,7 +74,7 @@ pub spec fn Node.cites(self, transaction: Transaction, finding: Finding) -> Bool
 
 // Whether the node takes a coordinator's word for what the record lists.
 pub spec fn Node.presumes(self, transaction: Transaction, listing: Listing) -> Bool {
-  @listing(transaction) == listing
+  @sent_listing(transaction) == listing
     or (@verdicts.get(transaction) is some(verdict) and verdict.evidence.sent_listing == listing)
 }
 
@@ -105,12 +104,13 @@ pub spec fn keeps_decisions(before: Node, after: Node) -> Bool {
 pub spec fn Node.awaits(self, transaction: Transaction) -> Bool { @inquiries.has(transaction) }
 
 // What the node put in the record, if it's a coordinator that has no verdict yet.
-pub spec fn Node.listing(self, transaction: Transaction) -> Listing? {
-  (try @inquiries.get(transaction)).listing
+pub spec fn Node.sent_listing(self, transaction: Transaction) -> Listing? {
+  (try @inquiries.get(transaction)).evidence.sent_listing
 }
 
-pub spec fn Node.has_customer(self, transaction: Transaction) -> Bool {
-  @listing(transaction) is not none
+// Whether the node has taken a try since it last crashed, and has yet to answer the customer.
+pub spec fn Node.is_coordinator(self, transaction: Transaction) -> Bool {
+  @sent_listing(transaction) is not none
 }
 
 // Whether the node awaits a verdict, if it holds stock for want of one. A crash breaks this until
@@ -175,12 +175,17 @@ spec fn begins_with_reply(effects: [Effect], asker: NodeId, check: Message) -> B
 }
 
 // Whether any verdict that's decided is sent to each listed lot but the decider.
-pub spec fn announces(effects: [Effect], decider: NodeId, listing: Listing) -> Bool {
+pub spec fn announces(effects: [Effect], decider: NodeId, sent: Listing) -> Bool {
   every effect in effects {
-    effect is not :decide(verdict) or every write in listing.writes {
+    effect is not :decide(verdict) or every write in known_listing(verdict, sent).writes {
       write.lot == decider or effects.has(:send(write.lot, :verdict(verdict)))
     }
   }
+}
+
+// What a coordinator read in the record, or else what it sent. The cluster proves that they agree.
+pub spec fn known_listing(verdict: Verdict, sent: Listing) -> Listing {
+  if verdict.evidence.record is some(:staged(listing)) { listing } else { sent }
 }
 
 pub fn Node.new(id: NodeId, stock: Quantity, longest_latency: Duration) -> Node {
@@ -291,7 +296,7 @@ pub fn Node.step(edit self, transaction: Transaction, input: Input) -> List<Effe
   claim if input is :suspicion
       and (old self).is_recovering(transaction)
       and @needs(transaction, :check_record)
-      and @listing(transaction) is some(listing) {
+      and @sent_listing(transaction) is some(listing) {
     every write in listing.writes {
       write.lot == transaction.keeper
         or @has_answer(transaction, :check_write(write))
@@ -327,8 +332,8 @@ pub fn Node.step(edit self, transaction: Transaction, input: Input) -> List<Effe
 
   // **No customer is dropped.** One who has ordered is kept in mind until they're told the verdict.
   claim every other: Transaction {
-    if (old self).has_customer(other) or (other == transaction and input is :order(_)) {
-      @has_customer(other)
+    if (old self).is_coordinator(other) or (other == transaction and input is :order(_)) {
+      @is_coordinator(other)
         or (other == transaction and any effect in result { effect is :tell_customer(_) })
     }
   }
@@ -337,7 +342,7 @@ pub fn Node.step(edit self, transaction: Transaction, input: Input) -> List<Effe
   claim if input is :order(sent) {
     announces(result, @id, Listing.of(sent))
   } else {
-    (old self).listing(transaction) is not some(listing) or announces(result, @id, listing)
+    (old self).sent_listing(transaction) is not some(listing) or announces(result, @id, listing)
   }
 
   match input {
@@ -361,15 +366,14 @@ fn Node.coordinate(edit self, transaction: Transaction, sent: [Write]) -> List<E
   claim leaves_others_alone(old self, self, transaction)
   claim @is_prompt() or not (old self).is_prompt()
   claim @is_watchful(transaction)
-  claim @has_customer(transaction) or any effect in result { effect is :tell_customer(_) }
+  claim @is_coordinator(transaction) or any effect in result { effect is :tell_customer(_) }
   claim announces(result, @id, Listing.of(sent))
 
   if @verdicts.get(transaction) is some(verdict) { return [:tell_customer(verdict)] }
 
   listing = Listing.of(sent)
   edit inquiry = @inquiries.get_or_insert(transaction, Inquiry {})
-  inquiry.listing = listing
-  if inquiry.evidence.record is none { inquiry.evidence.sent_listing = listing }
+  inquiry.evidence.sent_listing = listing
 
   stage: List<Effect> = [:send(transaction.keeper, :stage(listing))]
   packets = stage + sent.map(write => Effect.send(write.lot, :write(write)))
@@ -390,11 +394,11 @@ fn Node.receive(
   claim leaves_others_alone(old self, self, transaction)
   claim @is_prompt() or not (old self).is_prompt()
   claim @is_watchful(transaction) or not (old self).is_watchful(transaction)
-  claim if (old self).has_customer(transaction) {
-    @has_customer(transaction) or any effect in result { effect is :tell_customer(_) }
+  claim if (old self).is_coordinator(transaction) {
+    @is_coordinator(transaction) or any effect in result { effect is :tell_customer(_) }
   }
 
-  claim (old self).listing(transaction) is not some(listing) or announces(result, @id, listing)
+  claim (old self).sent_listing(transaction) is not some(listing) or announces(result, @id, listing)
 
   finding: Finding = match message {
     :stage(listing) => :record(@records.get_or_insert(transaction, :staged(listing)))
@@ -429,22 +433,21 @@ fn Node.recover(edit self, transaction: Transaction) -> List<Effect> {
   if @verdicts.has(transaction) { return [] }
 
   edit inquiry = @inquiries.get_or_insert(transaction, Inquiry {})
+  checks = inquiry.checks(transaction.keeper)
   wait = inquiry.recheck_wait
-  is_repeat = inquiry.is_recovering
   inquiry.is_recovering = true
   inquiry.recheck_wait = min(wait * 2, longest_wait)
-  checks(transaction, inquiry.evidence, is_repeat) + [:set_alarm(wait)]
+  checks + [:set_alarm(wait)]
 }
 
-// The record says which writes to check, so it comes first. But a coordinator's evidence lists them
-// already, so if it has to ask the keeper again, it asks the other lots too.
-fn checks(transaction: Transaction, evidence: Evidence, is_repeat: Bool) -> List<Effect> {
-  if evidence.record is not none { return write_checks(evidence.unanswered()) }
+// The record says which writes to check, so it comes first. But a coordinator knows them already,
+// so if it has to ask the keeper again, it asks the other lots too.
+fn Inquiry.checks(self, keeper: NodeId) -> List<Effect> {
+  if @evidence.record is not none { return write_checks(@evidence.unanswered()) }
 
-  record_check: List<Effect> = [:send(transaction.keeper, :check_record)]
-  if not is_repeat { return record_check }
-  record_check
-    + write_checks(evidence.unanswered().filter(write => write.lot != transaction.keeper))
+  record_check: List<Effect> = [:send(keeper, :check_record)]
+  if not (@is_coordinator() and @is_recovering) { return record_check }
+  record_check + write_checks(@evidence.unanswered().filter(write => write.lot != keeper))
 }
 
 fn write_checks(writes: [Write]) -> List<Effect> {
@@ -472,13 +475,12 @@ fn Node.learn(edit self, transaction: Transaction, finding: Finding) -> List<Eff
 // Nobody waits for these messages, or repeats them. A lot that misses one recovers by itself.
 fn Node.announce(edit self, transaction: Transaction, verdict: Verdict) -> List<Effect> {
   proved require @can_keep(transaction, verdict)
-  claim if (old self).has_customer(transaction) { result.has(:tell_customer(verdict)) }
-  claim (old self).listing(transaction) is not some(listing) or announces(result, @id, listing)
+  proved require verdict.evidence.sent_listing == @sent_listing(transaction)
+  claim if (old self).is_coordinator(transaction) { result.has(:tell_customer(verdict)) }
+  claim (old self).sent_listing(transaction) is not some(listing) or announces(result, @id, listing)
 
-  // If the record is missing, the evidence names no lots, and only a coordinator knows them.
-  listing = @inquiries[transaction].listing
-  listed = if listing is some(sent) { sent.writes[..] } else { verdict.evidence.listed() }
-  others = listed.filter(write => write.lot != @id)
+  // If the record is missing, only a coordinator's evidence lists any lots.
+  others = verdict.evidence.listed().filter(write => write.lot != @id)
   decision: List<Effect> = [:decide(verdict)]
   decision
     + @settle(transaction, verdict)
@@ -494,5 +496,5 @@ fn Node.settle(edit self, transaction: Transaction, verdict: Verdict) -> List<Ef
   @verdicts[transaction] = verdict
   _ = @unsettled.swap_remove(transaction)
   inquiry = @inquiries.swap_remove(transaction) else return []
-  if inquiry.listing is not none { [:tell_customer(verdict)] } else { [] }
+  if inquiry.is_coordinator() { [:tell_customer(verdict)] } else { [] }
 }

@@ -10,9 +10,11 @@ fn Node.hear(edit self, finding: Finding) -> List<Effect> {
   @step(order, :packet(1, :answer(finding)))
 }
 
-fn commit() -> Verdict {
+// Only a coordinator's verdict has a listing that was sent.
+fn commit(sent_listing: Listing? = none) -> Verdict {
   fates = Map.of_pairs([(to_one, Fate.stored), (to_two, Fate.stored)])
-  Verdict.of(Evidence { record: :staged(listing()), fates }) else panic("both writes are stored")
+  Verdict.of(Evidence { record: :staged(listing()), sent_listing, fates })
+    else panic("both writes are stored")
 }
 
 fn abort_without_record(reason: Reason) -> Verdict {
@@ -31,11 +33,13 @@ test "a coordinator sends everything at once, and reports success on the last an
 
   expect node.hear(:write(to_two, :stored)) == []
   expect node.hear(:record(:staged(listing()))) == []
+
+  verdict = commit(sent_listing: listing())
   expect node.hear(:write(to_one, :stored)) == [
-    :decide(commit()),
-    :tell_customer(commit()),
-    :send(1, :verdict(commit())),
-    :send(2, :verdict(commit())),
+    :decide(verdict),
+    :tell_customer(verdict),
+    :send(1, :verdict(verdict)),
+    :send(2, :verdict(verdict)),
   ]
 
   expect node.hear(:write(to_one, :stored)) == [] and node.step(order, :suspicion) == []
@@ -58,7 +62,9 @@ test "only a coordinator sends the lots its verdict on a missing record" {
   is_coordinator = each(true, false)
   var node = Node.new(each(0, 1, 2), 0, 10ms)
   _ = node.step(order, if is_coordinator { :order([to_one, to_two]) } else { :suspicion })
-  abort = Verdict.of(Evidence { record: :blocked }) else panic("the record is blocked")
+  sent_listing = if is_coordinator { some(listing()) } else { none }
+  abort =
+    Verdict.of(Evidence { record: :blocked, sent_listing }) else panic("the record is blocked")
   told = [1, 2].filter(lot => is_coordinator and lot != node.id)
   expect node.hear(:record(:blocked)).filter(effect => effect is :send(_, _))
     == told.map(lot => Effect.send(lot, :verdict(abort)))

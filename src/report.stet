@@ -98,12 +98,14 @@ fn Report.action(self, position: Size) -> Text {
   }
 }
 
-// A line for the record, and one for each write that it lists.
+// A line for the record, and unless that was found missing, one for each write that it lists.
 fn Report.evidence(self, transaction: Transaction, verdict: Verdict) -> List<Text> {
   listed = verdict.evidence.listed()
   record =
     verdict.evidence.record.map(record_state) else "no answer yet, but lists {write_names(listed)}"
   var lines: List<Text> = ["record at {@node(transaction.keeper)}: {record}"]
+  if verdict.evidence.record is some(:blocked) { return lines }
+
   for write in listed {
     state = verdict.evidence.fates.get(write).map(fate => write_state(fate)) else "no answer yet"
     lines.push("{@write(write)}: {state}")

@@ -137,7 +137,7 @@ pub fn run(scenario: Scenario) -> Run {
 
   // No customer is still waiting either.
   claim every node in result.cluster.nodes {
-    every transaction: Transaction { not node.has_customer(transaction) }
+    every transaction: Transaction { not node.is_coordinator(transaction) }
   }
 
   // **Everyone hears,** if they retry automatically.
