@@ -93,27 +93,31 @@ pub type Cluster {
     every id, node in @nodes { node.lot.stock == (old @nodes)[id].lot.stock }
   }
 
-// Whether the node has set an alarm for the transaction, at this position in the history or later.
+// Whether the node has done such a thing for the transaction, at this position in the history or
+// later.
+spec fn Cluster.does(
+  self,
+  start: Int,
+  node: NodeId,
+  transaction: Transaction,
+  fits: fn(Effect) -> Bool,
+) -> Bool {
+  any position, action in @history {
+    position >= start
+      and action.node == node
+      and action.transaction == transaction
+      and fits(action.effect)
+  }
+}
+
 pub spec fn Cluster.sets_alarm(self, start: Int, node: NodeId, transaction: Transaction) -> Bool {
-  any position, action in @history {
-    position >= start
-      and action.node == node
-      and action.transaction == transaction
-      and action.effect is :set_alarm(_)
-  }
+  @does(start, node, transaction, effect => effect is :set_alarm(_))
 }
 
-// Whether the node has told the customer a verdict, at this position in the history or later.
 spec fn Cluster.tells_customer(self, start: Int, node: NodeId, transaction: Transaction) -> Bool {
-  any position, action in @history {
-    position >= start
-      and action.node == node
-      and action.transaction == transaction
-      and action.effect is :tell_customer(_)
-  }
+  @does(start, node, transaction, effect => effect is :tell_customer(_))
 }
 
-// Whether the node has sent the message, at this position in the history or later.
 spec fn Cluster.sends(
   self,
   start: Int,
@@ -122,12 +126,7 @@ spec fn Cluster.sends(
   to: NodeId,
   message: Message,
 ) -> Bool {
-  any position, action in @history {
-    position >= start
-      and action.node == node
-      and action.transaction == transaction
-      and action.effect == :send(to, message)
-  }
+  @does(start, node, transaction, effect => effect == :send(to, message))
 }
 
 // Whether the node has sent the verdict to every other lot that the customer's order names, at this
