@@ -5,7 +5,7 @@ import ./cluster { Cluster, idle_lots_are_right }
 import ./evidence { Finding }
 import ./packet_names { PacketName }
 import ./scenario {
-  Act, CustomerWait, Millis, Mishap, Network, Scenario, Target, longest_customer_wait,
+  Act, Cue, CustomerWait, Fault, Millis, Mishap, Network, Scenario, Target, longest_customer_wait,
 }
 import ./writes { NodeId, Transaction }
 
@@ -57,8 +57,8 @@ type Simulation {
   next_serial: Size = 0,
   now: Int = 0,
   timeline: List<Entry> = [],
-  committed: Set<Transaction> = Set(),
-  answered: Set<Size> = Set(),  // The orders whose customers have heard a verdict.
+  committed: Set<Transaction> = Set(),  // The commits that are in the timeline already.
+  answered: Set<Size> = Set(),          // The orders whose customers have heard a verdict.
 }
   claim @scenario.is_numbered() and has_only_orders_of(@cluster, @scenario)
   claim has_stock_of(@cluster, @scenario)
@@ -145,28 +145,9 @@ pub fn run(scenario: Scenario) -> Run {
     every order in 0..scenario.orders.size { has_heard(result.cluster, order) }
   }
 
-  longest_latency = Duration.from_ms(scenario.network.latency.most)
-  var simulation = Simulation {
-    scenario,
-    cluster: Cluster.new(scenario.nodes.map(node => node.stock else 0), longest_latency),
-    hosts: List.filled(scenario.nodes.size, Host {}),
-    waiting_faults: Map(),
-    rng: random.new(scenario.network.seed),
-  }
-
-  for fault in scenario.faults {
-    simulation.waiting_faults.get_or_insert(fault.target, []).push(fault.mishap)
-  }
-
-  for cue in scenario.cues { _ = simulation.schedule(cue.time, :cue(cue.act)) }
-  if scenario.retry_plan is some(plan) {
-    for number, order in scenario.orders {
-      invariant every earlier in 0..number { will_retry(simulation.agenda.items(), earlier) }
-
-      task = Task.impatience(number, order.coordinator, plan.first_wait)
-      _ = simulation.schedule(Int(order.time) + plan.first_wait, task)
-    }
-  }
+  var simulation = Simulation.new(scenario)
+  simulation.schedule_cues(scenario.cues)
+  simulation.schedule_first_retries()
 
   while simulation.agenda.pop(is_before) is some(appointment) {
     invariant simulation.is_on_watch(simulation.agenda.items(), simulation.cluster.history.size)
@@ -174,7 +155,7 @@ pub fn run(scenario: Scenario) -> Run {
     // This is why an empty agenda means that every retrying customer has heard.
     invariant simulation.nobody_gives_up(simulation.agenda.items())
 
-    simulation.keep(appointment)
+    simulation.handle(appointment)
   }
 
   prove every lot, node in simulation.cluster.nodes {
@@ -192,10 +173,52 @@ pub fn run(scenario: Scenario) -> Run {
     every order in 0..scenario.orders.size { simulation.answered.has(order) }
   }
 
-  var unused_faults = List<Target>()
-  for target, mishaps in simulation.waiting_faults { unused_faults.grow_by(mishaps.size, target) }
-
+  unused_faults = simulation.unused_faults()
   Run { cluster: take simulation.cluster, timeline: take simulation.timeline, unused_faults }
+}
+
+fn Simulation.new(scenario: Scenario) -> Simulation {
+  proved require scenario.is_numbered()
+
+  longest_latency = Duration.from_ms(scenario.network.latency.most)
+  Simulation {
+    scenario,
+    cluster: Cluster.new(scenario.nodes.map(node => node.stock else 0), longest_latency),
+    hosts: List.filled(scenario.nodes.size, Host {}),
+    waiting_faults: mishaps_by_target(scenario.faults),
+    rng: random.new(scenario.network.seed),
+  }
+}
+
+fn mishaps_by_target(faults: [Fault]) -> Map<Target, List<Mishap>> {
+  var mishaps = Map<Target, List<Mishap>>()
+  for fault in faults { mishaps.get_or_insert(fault.target, []).push(fault.mishap) }
+  mishaps
+}
+
+fn Simulation.schedule_cues(edit self, cues: [Cue]) {
+  for cue in cues { _ = @schedule(cue.time, :cue(cue.act)) }
+}
+
+// Each automatic retry schedules the next.
+fn Simulation.schedule_first_retries(edit self) {
+  claim @nobody_gives_up(@agenda.items())
+
+  plan = @scenario.retry_plan else return
+  for number in 0..@scenario.orders.size {
+    invariant every earlier in 0..number { will_retry(@agenda.items(), earlier) }
+
+    order = @scenario.orders[number]
+    wait = Int(order.time) + plan.first_wait
+    _ = @schedule(wait, :impatience(number, order.coordinator, plan.first_wait))
+  }
+}
+
+// A target comes once for each of its faults that found no packet.
+fn Simulation.unused_faults(self) -> List<Target> {
+  var targets = List<Target>()
+  for target, mishaps in @waiting_faults { targets.grow_by(mishaps.size, target) }
+  targets
 }
 
 // Within one millisecond, tasks go by rank, and then in the order that they were scheduled.
@@ -227,7 +250,7 @@ fn Simulation.note(edit self, event: Event) { @timeline.push(Entry { time: @now,
 
 fn Simulation.is_down(self, node: NodeId) -> Bool { @hosts[node].restart_serial is not none }
 
-fn Simulation.keep(edit self, appointment: Appointment) {
+fn Simulation.handle(edit self, appointment: Appointment) {
   proved require @is_on_watch(@agenda.items() + [appointment], @cluster.history.size)
   proved require @nobody_gives_up(@agenda.items() + [appointment])
   claim @is_on_watch(@agenda.items(), @cluster.history.size)
@@ -325,16 +348,21 @@ fn Simulation.deliver(edit self, position: Size) {
   @note(:delivered(position))
   if was_recovering and message is :verdict(_) { @note(:joined_verdict(to, transaction)) }
 
-  finding: Finding = match message {
-    :stage(_) => :record(@cluster.nodes[to].records[transaction])
+  match message {
+    :stage(_) => @note_fate(to, transaction, :record(@cluster.nodes[to].records[transaction]))
     :write(write) => {
-      :write(write, @cluster.nodes[to].lot.fate(transaction, write) else panic("it has arrived"))
+      fate = @cluster.nodes[to].lot.fate(transaction, write) else panic("it has arrived")
+      @note_fate(to, transaction, :write(write, fate))
     }
-    :check_record | :check_write(_) | :answer(_) | :verdict(_) => return
+    :check_record | :check_write(_) | :answer(_) | :verdict(_) => {}
   }
+}
 
+// Tells the report what became of a record or a write that has just arrived. If it was the last to
+// be stored, the order is committed from now on. No node can see that, but the simulation can.
+fn Simulation.note_fate(edit self, node: NodeId, transaction: Transaction, finding: Finding) {
   if finding is :record(:blocked) | :write(_, :blocked(_)) {
-    @note(:turned_away(to, transaction, finding))
+    @note(:turned_away(node, transaction, finding))
   } else if not @committed.has(transaction) and @cluster.is_committed(transaction) {
     @committed.add(transaction)
     @note(:became_committed(transaction))
