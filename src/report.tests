@@ -1,7 +1,7 @@
 // Audits printed traces. The audit knows only what a reader of the scenario and its trace would,
 // and shares no code with the nodes. From the packets that arrive, it works out what the lots do
 // and what has to be printed next. A line that it can't account for fails the test.
-import ./crowded
+import ./draw
 import ./generator
 import ./parser
 import ./simulation
@@ -434,20 +434,20 @@ test "each line of a report fits the scenario and the packets that arrived" (
 }
 
 test "a report passes the audit when lots coordinate, and much happens at once" (seed: u64) {
-  _ = audited_trace(crowded.draw(seed))
+  _ = audited_trace(draw.crowded(seed))
 }
 
 test "a report passes the audit when customers retry" (seed: u64, is_crowded: Bool) {
-  text = if is_crowded { crowded.draw(seed) } else { generator.generate(seed, 8, 3) }
-  _ = audited_trace(text + crowded.retries(text, seed))
+  text = if is_crowded { draw.crowded(seed) } else { generator.generate(seed, 8, 3) }
+  _ = audited_trace(text + draw.retries(text, seed))
 }
 
 test "a report passes the audit when customers retry by themselves too" (
   seed: u64,
   is_crowded: Bool,
 ) {
-  text = if is_crowded { crowded.draw(seed) } else { generator.generate(seed, 8, 3) }
-  _ = audited_trace(text + crowded.retry_plan(text, seed) + crowded.retries(text, seed))
+  text = if is_crowded { draw.crowded(seed) } else { generator.generate(seed, 8, 3) }
+  _ = audited_trace(text + draw.retry_plan(text, seed) + draw.retries(text, seed))
 }
 
 // The packet that each line's fault is for, in a scenario or a report.
@@ -464,7 +464,7 @@ fn fault_targets(text: Str) -> List<Text> {
 
 test "each fault in a scenario either happens or gets a note" (seed: u64) {
   // A report doesn't tell a mishap that came by chance from one that was asked for.
-  text = crowded.draw(seed) + "lose 0%\nrepeat 0% after 0"
+  text = draw.crowded(seed) + "lose 0%\nrepeat 0% after 0"
   expect fault_targets(audited_trace(text)).sorted() == fault_targets(text).sorted()
 }
 

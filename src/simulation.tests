@@ -1,4 +1,4 @@
-import ./crowded
+import ./draw
 import ./evidence { Outcome }
 import ./parser
 
@@ -43,9 +43,9 @@ test "with stock and no trouble, each order succeeds in one round trip, however 
   b: PromisedLatency,
   has_retries: Bool,
 ) {
-  var text = crowded.draw_calm(seed) + "latency {min(a, b)} to {max(a, b)}\n"
+  var text = draw.calm(seed) + "latency {min(a, b)} to {max(a, b)}\n"
   if has_retries {
-    text += crowded.retry_plan(text, seed) + crowded.retries(text, seed)
+    text += draw.retry_plan(text, seed) + draw.retries(text, seed)
   }
 
   scenario = parser.parse(text)
@@ -233,7 +233,7 @@ test "a lot's write to itself isn't overtaken by one from the network" {
 }
 
 test "what a node sends to itself arrives just once, before anything else is done" (seed: u64) {
-  played = run(parser.parse(crowded.draw(seed)))
+  played = run(parser.parse(draw.crowded(seed)))
   history = played.cluster.history
   for position, sending in history {
     :send(to, message) = sending.effect else continue

@@ -1,5 +1,5 @@
-// Draws the scenarios that the generator never makes. Lots coordinate orders, faults name packets,
-// and times come from so few values that many things happen in the same millisecond.
+// Draws scenarios that the generator never makes, and retries to add to any scenario. Lots
+// coordinate orders, and times come from so few values that many things share a millisecond.
 import random
 
 const lots: List<Text> = ["aspirin", "insulin", "codeine"]
@@ -12,7 +12,8 @@ const networks: List<Text> = ["", "latency 0", "latency 100", "lose 30%", "repea
 
 fn pick(edit rng: random.Rng, words: [Text]) -> Text { words[rng.below(words.size)] }
 
-pub fn draw(seed: u64) -> Text {
+// Orders that compete for stock, among crashes, recoveries and faults that name packets.
+pub fn crowded(seed: u64) -> Text {
   var rng = random.new(seed), text = "seed {seed}\n{pick(edit rng, networks)}\nnode web\n"
   for lot in lots { text.add("lot {lot} {rng.below(12)}\n") }
 
@@ -27,7 +28,7 @@ pub fn draw(seed: u64) -> Text {
 }
 
 // Orders that have enough stock, and no trouble.
-pub fn draw_calm(seed: u64) -> Text {
+pub fn calm(seed: u64) -> Text {
   var rng = random.new(seed), text = "seed {seed}\nnode web\n"
   for lot in lots { text.add("lot {lot} 100\n") }
   for order in orders { text.add(placing(edit rng, order)) }
@@ -53,13 +54,21 @@ fn trouble(edit rng: random.Rng, order: Str) -> Text {
   }
 }
 
+fn node_names(scenario: Str) -> List<Text> {
+  var names = List<Text>()
+  for line in scenario.lines() {
+    if line.words().list() is ["lot" | "node", name, ..] { names.push(name) }
+  }
+
+  names
+}
+
 // Lines that retry a scenario's orders, at any of its nodes.
 pub fn retries(scenario: Str, seed: u64) -> Text {
-  var rng = random.new(seed), names = List<Text>(), text = "\n"
+  names = node_names(scenario)
+  var rng = random.new(seed), text = "\n"
   for line in scenario.lines() {
-    words = line.words().list()
-    if words is ["lot" | "node", name, ..] { names.push(name) }
-    ["at", word, "order", order, ..] = words else continue
+    ["at", word, "order", order, ..] = line.words().list() else continue
     for _ in 0..rng.below(4) {
       time = [word, pick(edit rng, times)].sum(part => part.to_int() else panic("it's a time"))
       text.add("at {time} retry {order} via {pick(edit rng, names)}\n")
@@ -71,11 +80,7 @@ pub fn retries(scenario: Str, seed: u64) -> Text {
 
 // A line that has customers retry by themselves, at some of a scenario's nodes.
 pub fn retry_plan(scenario: Str, seed: u64) -> Text {
-  var rng = random.new(seed), names = List<Text>()
-  for line in scenario.lines() {
-    if line.words().list() is ["lot" | "node", name, ..] { names.push(name) }
-  }
-
+  var rng = random.new(seed), names = node_names(scenario)
   rng.shuffle(edit names)
   listed = names[..rng.between(1, names.size)].join(" ")
   "\nretry after {pick(edit rng, waits)} via {listed}\n"
