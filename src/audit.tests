@@ -5,6 +5,8 @@
 // A write, as the scenario asks for it.
 data Item { name: Text, lot: Text, quantity: Int }
 
+type Role = coordinator | keeper | other_lot
+
 // What one node has to do with one order.
 data Part {
   held: Int = 0,
@@ -12,7 +14,7 @@ data Part {
   is_recovering: Bool = false,
   has_customer: Bool = false,
   // When it has to start a recovery, unless it has the verdict by then.
-  recovery_time: Int? = none,
+  recovery_deadline: Int? = none,
   answers: Set<Text> = Set(),  // Which of the record and the writes it has had an answer about.
 }
 
@@ -72,6 +74,8 @@ fn Basket.listed_names(self) -> Text { @listed().map(item => item.name).join(" "
 
 fn Basket.part(self, node: Str) -> Part { @parts.get(node) else Part {} }
 
+fn Basket.edit_part(edit self, node: Str) -> edit Part { @parts.get_or_insert(node, Part {}) }
+
 fn Basket.is_stored(self, name: Str) -> Bool { (@states.get(name) else "").starts_with("stored") }
 
 fn Basket.is_complete(self) -> Bool {
@@ -117,7 +121,7 @@ fn Basket.decide(edit self, name: Str, is_check: Bool, unreserved: Int) {
     "stored"
   }
 
-  edit part = @parts.get_or_insert(item.lot, Part {})
+  edit part = @edit_part(item.lot)
   if state == "stored" { part.held = max(part.held, item.quantity) }
   @states[name] = state
 }
@@ -163,10 +167,10 @@ fn Audit.read_event(edit self, event: Str) {
       for order in @baskets.keys() { @watch(order, node) }
     }
     [node, "starts", "a", "recovery", "of", order] => {
-      expect @baskets[order].part(node).recovery_time == @now
+      expect @baskets[order].part(node).recovery_deadline == @now
         or @requests.has("{@now} {order} {node}")
-      @move_recovery(order, node, none)
-      edit part = @baskets[order].parts.get_or_insert(node, Part {})
+      @move_deadline(order, node, none)
+      edit part = @baskets[order].edit_part(node)
       expect not (@down.has(node) or part.has_verdict or part.is_recovering)
       part.is_recovering = true
     }
@@ -235,7 +239,7 @@ fn Audit.read_try(edit self, order: Str, node: Str, event: Str) {
     return
   }
 
-  basket.parts.get_or_insert(node, Part {}).has_customer = true
+  basket.edit_part(node).has_customer = true
   if basket.part(node).has_verdict {
     expect event == "{node} already has a verdict on {order}, and sends nothing"
     return @settle(order, node)
@@ -243,39 +247,49 @@ fn Audit.read_try(edit self, order: Str, node: Str, event: Str) {
 
   sent = basket.items.map(item => item.label()).join(", ")
   expect event == "{node} sends {order}: {sent} and the record"
-  if not basket.part(node).is_recovering { @move_recovery(order, node, @recovery_time(1)) }
+  if not basket.part(node).is_recovering {
+    @move_deadline(order, node, @deadline_for(:coordinator))
+  }
+
   @expect_prompt_abort(order, node)
 }
 
-// When a recovery is due at a node that begins to wait now, this many times a coordinator's wait.
-fn Audit.recovery_time(self, times: Int) -> Int {
+// When a recovery is due at a node that begins to wait now.
+fn Audit.deadline_for(self, role: Role) -> Int {
   coordinator_wait = if 3 * @longest_latency > 100 { 3 * @longest_latency } else { 100 }
-  @now + min(times * coordinator_wait, 60_000)
+  wait = match role {
+    :coordinator => coordinator_wait
+    :keeper => 2 * coordinator_wait
+    :other_lot => 4 * coordinator_wait
+  }
+
+  @now + min(wait, 60_000)
 }
 
 // A recovery can't be put off or called off once it's overdue.
-fn Audit.move_recovery(edit self, order: Str, node: Str, time: Int?) {
-  edit part = @baskets[order].parts.get_or_insert(node, Part {})
-  expect part.recovery_time is not some(due) or due >= @now
-  part.recovery_time = time
+fn Audit.move_deadline(edit self, order: Str, node: Str, time: Int?) {
+  edit part = @baskets[order].edit_part(node)
+  expect part.recovery_deadline is not some(due) or due >= @now
+  part.recovery_deadline = time
 }
 
 // A lot begins to wait when it first stores a part of the order, and again when it restarts.
 fn Audit.watch(edit self, order: Str, node: Str) {
   basket = @baskets[order]
   part = basket.part(node)
-  if not basket.is_awaited_by(node) or part.is_recovering or part.recovery_time is not none {
+  if not basket.is_awaited_by(node) or part.is_recovering or part.recovery_deadline is not none {
     return
   }
 
-  @move_recovery(order, node, @recovery_time(if node == basket.items[0].lot { 2 } else { 4 }))
+  role: Role = if node == basket.items[0].lot { :keeper } else { :other_lot }
+  @move_deadline(order, node, @deadline_for(role))
 }
 
 fn Audit.crash(edit self, node: Str) {
   expect @down.add(node)
   for order in @baskets.keys() {
-    @move_recovery(order, node, none)
-    edit part = @baskets[order].parts.get_or_insert(node, Part {})
+    @move_deadline(order, node, none)
+    edit part = @baskets[order].edit_part(node)
     part.is_recovering = false
     part.has_customer = false
     part.answers.clear()
@@ -296,9 +310,7 @@ fn Audit.expect_prompt_abort(self, order: Str, node: Str) {
 fn Audit.arrive(edit self, order: Str, packet: Str, node: Str) {
   expect not @down.has(node)
   if packet.strip_prefix("answer-") is some(subject) {
-    if @baskets[order].is_awaited_by(node) {
-      @baskets[order].parts.get_or_insert(node, Part {}).answers.add(subject)
-    }
+    if @baskets[order].is_awaited_by(node) { @baskets[order].edit_part(node).answers.add(subject) }
 
     return @expect_prompt_abort(order, node)
   }
@@ -357,7 +369,7 @@ fn Audit.read_evidence(edit self, order: Str, node: Str) {
 
 fn Audit.settle(edit self, order: Str, node: Str) {
   expect @retry_time(@baskets[order]) is not some(time) or time >= @now
-  @move_recovery(order, node, none)
+  @move_deadline(order, node, none)
   edit basket = @baskets[order]
   has_customer = basket.part(node).has_customer
   basket.parts[node] = Part { held: basket.sold(node), has_verdict: true }
@@ -376,7 +388,7 @@ fn Audit.expect_tables(self) {
     expect basket.verdict != "none" or basket.states.all((name, _) => not basket.is_stored(name))
     expect basket.tries > 0 and (basket.heard != "nothing" or @first_wait is none)
     expect basket.parts.all((_, part) => not (part.has_customer or part.is_recovering))
-    expect basket.parts.all((_, part) => part.recovery_time is none)
+    expect basket.parts.all((_, part) => part.recovery_deadline is none)
     waited = basket.waited.map(wait => "{wait}") else "-"
     rows.push("{order} {basket.verdict} {basket.heard} {basket.tries} {waited}")
   }
