@@ -51,7 +51,6 @@ proof fn refusals_end_the_wait(cluster: Cluster, id: NodeId, transaction: Transa
 
   if node.findings(transaction) is some(evidence)
       and cluster.orders.get(transaction) is some(sent) {
-    prove node.is_prompt()
     prove not evidence.shows(:aborted)
     prove every write, fate in evidence.fates {
       is_true(cluster.nodes, transaction, :write(write, fate))
