@@ -252,6 +252,7 @@ fn Cluster.step(edit self, node: NodeId, transaction: Transaction, input: Input)
     is_ordered(@orders, transaction, listed) and announces(effects, node, listed)
   }
 
+  // A coordinator tells the lots that it read or that it sent, and both are just the order's.
   prove every position in (old @history.size)..@history.size {
     if listing is not none and @history[position].effect is :decide(verdict) {
       @tells_lots(old @history.size, @history[position], verdict)
